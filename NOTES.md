@@ -1,0 +1,14 @@
+# Notes
+
+## Open questions
+- **Is an input already a float?** The spec doesn't say. By default an input is any real number in its range, and rounding it to the precision counts as error, because that bound holds under either reading. `is_exact` says that it's already a float.
+- **Is the constant 0.1 one tenth?** Here it's the F64 that a program would hold for it, so it has no error in double precision. One tenth is `1 / 10`.
+- **Is a subtraction to blame for what it cancels?** Here a share goes to the operation whose rounding made the error. Subtracting nearly equal numbers is itself exact, so the blame falls on whatever rounded its operands.
+
+## Rules that always hold
+1. For inputs within their ranges, the true error never exceeds the reported bound, and the true value is in the reported range.
+2. If a formula can overflow, divide by zero or take the root of a negative number, I get a warning, and no finite bound.
+3. A rewrite has the same mathematical value as my formula, everywhere in my ranges.
+4. A rewrite's bound is strictly smaller than my formula's.
+5. The blame accounts for the whole bound, with the largest share first.
+6. A range or a constant that makes no sense is refused, and never gets a bound.
