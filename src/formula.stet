@@ -1,0 +1,69 @@
+// A formula as a tree, and the ways to build and print one.
+
+pub table Operator | symbol: Str | precedence: Int {
+  add              | "+"         | 1
+  subtract         | "-"         | 1
+  multiply         | "*"         | 2
+  divide           | "/"         | 2
+}
+
+// Operands are shared, so copying any part of a formula takes constant time.
+pub type Formula =
+  | number(F64)
+  | input(Text)
+  | negation(Frozen<Formula>)
+  | square_root(Frozen<Formula>)
+  | binary(Operator, Frozen<Formula>, Frozen<Formula>)
+
+pub fn Formula.plus(take self, take other: Formula) -> Formula { @combine(:add, other) }
+pub fn Formula.minus(take self, take other: Formula) -> Formula { @combine(:subtract, other) }
+pub fn Formula.times(take self, take other: Formula) -> Formula { @combine(:multiply, other) }
+pub fn Formula.over(take self, take other: Formula) -> Formula { @combine(:divide, other) }
+pub fn Formula.negated(take self) -> Formula { :negation(Frozen.of(self)) }
+pub fn Formula.sqrt(take self) -> Formula { :square_root(Frozen.of(self)) }
+
+pub fn Formula.combine(take self, operator: Operator, take other: Formula) -> Formula {
+  :binary(operator, Frozen.of(self), Frozen.of(other))
+}
+
+// What's left to print. A stack of these replaces recursion, since a long sum is a deep tree.
+type Piece = literal(Text) | part(Formula)
+
+// Keeps every parenthesis that affects the order of operations, since that affects the rounding.
+pub Formula is Shown {
+  fn text(self) -> Text {
+    var output = "", pending: List<Piece> = [:part(self)]
+    while pending.pop() is some(piece) {
+      match piece {
+        :literal(text) => output.add(text)
+        :part(part) => pending.append(part.pieces().reversed())
+      }
+    }
+
+    output
+  }
+}
+
+fn Formula.pieces(self) -> List<Piece> {
+  match self {
+    :number(value) => [:literal("{value}")]
+    :input(name) => [:literal(name)]
+    :square_root(operand) => [Piece.literal("sqrt")] + enclosed_if(true, operand.value)
+    :negation(operand) => {
+      is_bare = operand.value is :input(_) | :square_root(_)
+      [Piece.literal("-")] + enclosed_if(not is_bare, operand.value)
+    }
+    :binary(operator, left, right) => {
+      encloses_left = left.value is :binary(inner, _, _) and inner.precedence < operator.precedence
+      encloses_right =
+        right.value is :binary(inner, _, _) and inner.precedence <= operator.precedence
+      enclosed_if(encloses_left, left.value)
+        + [Piece.literal(" {operator.symbol} ")]
+        + enclosed_if(encloses_right, right.value)
+    }
+  }
+}
+
+fn enclosed_if(has_parentheses: Bool, part: Formula) -> List<Piece> {
+  if has_parentheses { [:literal("("), :part(part), :literal(")")] } else { [:part(part)] }
+}
