@@ -1,0 +1,42 @@
+import half { BF16, F16 }
+import random
+import ./exact { awkward_float }
+
+test "rounding agrees with the machine's formats, and stays within its error" (seed: u32) {
+  var rng = random.new(seed)
+  for _ in 0..200 {
+    expect_rounding(:double, awkward_float(edit rng), x => x)
+
+    // Few bits make ties likely. The exponents reach past both ends of each format.
+    bits = rng.between(1, 26)
+    fraction = F64(rng.between(-(1 << bits), 1 << bits)).ldexp(-bits)
+    wide = fraction.ldexp(rng.between(-152, 130))
+    narrow = fraction.ldexp(rng.between(-27, 18))
+    expect_rounding(:single, wide, x => F64(F32(x)))
+    expect_rounding(:bfloat16, F32(wide), x => F64(BF16.from_f64(x).to_f32()))
+    expect_rounding(:half, narrow, x => F64(F16.from_f64(x).to_f32()))
+  }
+}
+
+fn expect_rounding(precision: Precision, value: F64, reference: fn(F64) -> F64) {
+  rounded = reference(value)
+  expect precision.round(value) == rounded
+  if rounded.is_finite() {
+    expect (rounded - value).abs() <= precision.rounding_error(value.abs())
+  }
+}
+
+test "overflow starts halfway past the largest number" {
+  expect Precision.half.round(65519.99) == 65504.0
+  expect Precision.half.round(-65520.0) == -F64.infinity()
+}
+
+test "the rounding error is half of the widest spacing in reach" {
+  expect Precision.half.rounding_error(2048.0) == 0.5
+  expect Precision.half.rounding_error(2049.0) == 1.0
+  expect Precision.half.rounding_error(1e-6) == F64(1.0).ldexp(-25)
+  expect Precision.half.rounding_error(1e-9) == 1e-9
+  expect Precision.double.rounding_error(0.0) == 0.0
+  expect Precision.double.rounding_error(1e-320) == 5e-324
+  expect Precision.double.rounding_error(2.0) == F64.epsilon() / 2.0
+}
