@@ -1,0 +1,181 @@
+// What's known about one node of a formula, worked out from what's known about its operands.
+//
+// In the comments, x and y are the operands' true values, and x' and y' are the floats that a
+// program has for them.
+
+import ./formula { Operator }
+import ./outward { product_up, quotient_up, root_down, root_up, sum_down, sum_up }
+import ./precision { Precision }
+import ./range { Range }
+
+pub table Hazard | description: Str {
+  overflow       | "overflow"
+  zero_divisor   | "division by zero"
+  negative_root  | "square root of a negative number"
+}
+
+pub type Estimate =
+  | bounded(Bounds)
+  // The error has no bound. The true value's range is there if it's sure to be defined, and the
+  // hazard is there if it arises at this node, rather than in an operand.
+  | unbounded(Range?, Hazard?)
+
+// The true value is in `exact`, the program's is in `computed`, and they're at most `error` apart.
+pub data Bounds { exact: Range, computed: Range, error: F64 }
+
+// How much of an operation's result can be lost when it's rounded.
+type Loss = nothing | only_underflow | last_bits
+
+pub fn Estimate.exact(self) -> Range? {
+  match self {
+    :bounded(bounds) => bounds.exact
+    :unbounded(exact, _) => exact
+  }
+}
+
+pub fn Estimate.error(self) -> F64 {
+  if self is :bounded(bounds) { bounds.error } else { F64.infinity() }
+}
+
+// Estimates an input or a constant. Unless it's exact, it's rounded on its way in.
+pub fn Estimate.of_leaf(range: Range, is_exact: Bool, precision: Precision) -> Estimate {
+  unrounded = Bounds { exact: range, computed: range, error: 0.0 }
+  unrounded.rounded(if is_exact { :nothing } else { :last_bits }, precision)
+}
+
+pub fn Estimate.negated(self) -> Estimate {
+  :bounded(x) = self else return :unbounded(@exact()?.negated(), none)
+  :bounded(x.negated())
+}
+
+pub fn Estimate.sqrt(self, precision: Precision) -> Estimate {
+  operand = @exact() else return :unbounded(none, none)
+  exact = operand.sqrt() else return :unbounded(none, :negative_root)
+  :bounded(x) = self else return :unbounded(exact, none)
+  computed = x.computed.sqrt() else return :unbounded(exact, :negative_root)
+
+  // √x' - √x = (x' - x) / (√x' + √x), which is also at most √|x' - x|.
+  divisor = sum_down(computed.low, exact.low)
+  steepest = root_up(x.error)
+  error = if divisor > 0.0 { min(quotient_up(x.error, divisor), steepest) } else { steepest }
+  Bounds { exact, computed, error }.rounded(:last_bits, precision)
+}
+
+pub fn Estimate.combine(
+  self,
+  operator: Operator,
+  right: Estimate,
+  precision: Precision,
+) -> Estimate {
+  match operator {
+    :add => @plus(right, precision)
+    :subtract => @plus(right.negated(), precision)
+    :multiply => @times(right, Range.times, precision)
+    :divide => @over(right, precision)
+  }
+}
+
+// Estimates a node times itself, which unlike other products can't be negative.
+pub fn Estimate.squared(self, precision: Precision) -> Estimate {
+  @times(self, (range, _) => range.squared(), precision)
+}
+
+fn Estimate.plus(self, right: Estimate, precision: Precision) -> Estimate {
+  (some(xs), some(ys)) = (@exact(), right.exact()) else return :unbounded(none, none)
+  exact = xs.plus(ys)
+  (:bounded(x), :bounded(y)) = (self, right) else return :unbounded(exact, none)
+  computed = x.computed.plus(y.computed)
+
+  // A sum that's no larger than either operand lies on the finer of their grids, so it's a float.
+  smaller = min(x.computed.smallest_magnitude(), y.computed.smallest_magnitude())
+  adds_zero = x.computed.only() == 0.0 or y.computed.only() == 0.0
+  loss: Loss = if adds_zero or computed.largest_magnitude() <= smaller {
+    :nothing
+  } else {
+    :last_bits
+  }
+
+  Bounds { exact, computed, error: sum_up(x.error, y.error) }.rounded(loss, precision)
+}
+
+fn Estimate.times(
+  self,
+  right: Estimate,
+  multiply: fn(Range, Range) -> Range,
+  precision: Precision,
+) -> Estimate {
+  (some(xs), some(ys)) = (@exact(), right.exact()) else return :unbounded(none, none)
+  exact = multiply(xs, ys)
+  (:bounded(x), :bounded(y)) = (self, right) else return :unbounded(exact, none)
+  computed = multiply(x.computed, y.computed)
+
+  // x'y' - xy = (x' - x)y' + x(y' - y)
+  error = sum_up(
+    product_up(x.error, y.computed.largest_magnitude()),
+    product_up(y.error, x.exact.largest_magnitude()),
+  )
+
+  scale = as_power_of_two(x.computed) else as_power_of_two(y.computed)
+  Bounds { exact, computed, error }.rounded(loss_when_scaled(scale), precision)
+}
+
+fn Estimate.over(self, right: Estimate, precision: Precision) -> Estimate {
+  ys = right.exact() else return :unbounded(none, none)
+  if ys.has(0.0) { return :unbounded(none, :zero_divisor) }
+  quotients = @exact()?.over(ys)
+  if right is :bounded(y) and y.computed.has(0.0) { return :unbounded(quotients, :zero_divisor) }
+  (:bounded(x), :bounded(y), some(exact)) =
+    (self, right, quotients) else return :unbounded(quotients, none)
+
+  computed = x.computed.over(y.computed) else panic("the divisor was checked")
+
+  // x'/y' - x/y = (x' - x) / y' + (x/y)(y - y') / y'
+  divisor = y.computed.smallest_magnitude()
+  error = sum_up(
+    quotient_up(x.error, divisor),
+    product_up(quotient_up(y.error, divisor), exact.largest_magnitude()),
+  )
+
+  scale = as_power_of_two(y.computed).map(power => -power)
+  Bounds { exact, computed, error }.rounded(loss_when_scaled(scale), precision)
+}
+
+// Returns n if the range's only number is 2^n or its negative.
+fn as_power_of_two(range: Range) -> Int? {
+  (fraction, exponent) = (try range.only()).frexp()
+  if fraction.abs() == 0.5 { exponent - 1 } else { none }
+}
+
+// Multiplying by 2^scale only changes a float's exponent.
+fn loss_when_scaled(scale: Int?) -> Loss {
+  power = scale else return :last_bits
+  if power >= 0 { :nothing } else { :only_underflow }
+}
+
+fn Bounds.negated(self) -> Bounds {
+  Bounds { ..self, exact: @exact.negated(), computed: @computed.negated() }
+}
+
+// Takes the bounds on an operation's result before it's rounded, and adds the rounding.
+fn Bounds.rounded(self, loss: Loss, precision: Precision) -> Estimate {
+  // Rounding keeps numbers in order, so the ends of the range round to the ends of the result.
+  low = precision.round(@computed.low)
+  high = precision.round(@computed.high)
+  if not (low.is_finite() and high.is_finite() and @exact.is_finite()) {
+    return :unbounded(@exact, :overflow)
+  }
+
+  error = sum_up(@error, rounding_error(@computed, loss, precision))
+  if not error.is_finite() { return :unbounded(@exact, :overflow) }
+  :bounded(Bounds { exact: @exact, computed: Range { low, high }, error })
+}
+
+fn rounding_error(values: Range, loss: Loss, precision: Precision) -> F64 {
+  if values.only() is some(value) { return (precision.round(value) - value).abs() }
+  match loss {
+    :nothing => 0.0
+    :only_underflow if values.smallest_magnitude() >= precision.smallest_normal() => 0.0
+    :only_underflow => precision.rounding_error(precision.smallest_normal())
+    :last_bits => precision.rounding_error(values.largest_magnitude())
+  }
+}
