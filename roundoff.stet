@@ -3,12 +3,30 @@
 pub module
 
 import scan
+import ./src/analysis as analyses
+import ./src/estimate
 import ./src/formula as formulas
+import ./src/inputs as input_ranges
 import ./src/parser
+import ./src/precision as precisions
+import ./src/range
 
 pub type Formula = formulas.Formula
 pub type Operator = formulas.Operator
 pub type ParseError = scan.ParseError
+pub type Input = input_ranges.Input
+pub type Refusal = input_ranges.Refusal
+pub type Precision = precisions.Precision
+pub type Range = range.Range
+pub type Analysis = analyses.Analysis
+pub type Warning = analyses.Warning
+pub type Hazard = estimate.Hazard
 
 // Reads a formula made of numbers, names, + - * /, parentheses and sqrt(…).
 pub fn parse(text: Str) -> Formula fails ParseError { parser.parse(text) }
+
+// Bounds the error of working out a formula in this precision, one rounded operation at a time, for
+// any inputs within their ranges.
+pub fn analyze(formula: Formula, inputs: [Input], precision: Precision) -> Analysis fails Refusal {
+  analyses.analyze(formula, inputs, precision)
+}

@@ -26,6 +26,23 @@ pub fn Formula.combine(take self, operator: Operator, take other: Formula) -> Fo
   :binary(operator, Frozen.of(self), Frozen.of(other))
 }
 
+// Lists the subtrees from left to right, with each operation after its operands.
+pub fn Formula.parts(self) -> List<Formula> {
+  var parts = List<Formula>(), pending: List<Formula> = [self]
+  while pending.pop() is some(part) {
+    match part {
+      :number(_) | :input(_) => {}
+      :negation(operand) | :square_root(operand) => pending.push(operand.value)
+      :binary(_, left, right) => pending.append([left.value, right.value])
+    }
+
+    parts.push(part)
+  }
+
+  parts.reverse()
+  parts
+}
+
 // What's left to print. A stack of these replaces recursion, since a long sum is a deep tree.
 type Piece = literal(Text) | part(Formula)
 

@@ -10,11 +10,15 @@ pub table Precision | bits: Int | max_exponent: Int {
 }
 
 // Returns the nearest number in the format, or an infinity if that overflows.
-pub fn Precision.round(self, value: F64) -> F64 {
+pub fn Precision.round(self, value: F64) -> F64 { @round_by(value, F64.round_half_even) }
+
+// Returns the least number in the format that's at least `value`, or infinity if there's none.
+pub fn Precision.round_up(self, value: F64) -> F64 { max(@round_by(value, F64.ceil), -@largest()) }
+
+fn Precision.round_by(self, value: F64, to_integer: fn(F64) -> F64) -> F64 {
   exponent = @spacing_exponent(value)
-  rounded = value.ldexp(-exponent).round_half_even().ldexp(exponent)
-  overflows = rounded.frexp().1 > @max_exponent + 1
-  if overflows { F64.infinity().copysign(value) } else { rounded }
+  rounded = to_integer(value.ldexp(-exponent)).ldexp(exponent)
+  if rounded.abs() > @largest() { F64.infinity().copysign(value) } else { rounded }
 }
 
 // Returns the most that rounding can move a real number that's no larger than `magnitude`, and that
@@ -26,6 +30,8 @@ pub fn Precision.rounding_error(self, magnitude: F64) -> F64 {
   // Half of a double's smallest spacing isn't an F64, so it's rounded up.
   min(max(half_spacing, 5e-324), magnitude)
 }
+
+fn Precision.largest(self) -> F64 { (2.0 - F64(1.0).ldexp(1 - @bits)).ldexp(@max_exponent) }
 
 pub fn Precision.smallest_normal(self) -> F64 { F64(1.0).ldexp(1 - @max_exponent) }
 

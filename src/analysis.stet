@@ -1,0 +1,37 @@
+// The report on a formula: its range, its error bound and what may go wrong.
+
+import ./estimate { Hazard }
+import ./formula { Formula }
+import ./graph { Graph }
+import ./inputs { Input }
+import ./precision { Precision }
+import ./range { Range }
+
+pub data Analysis {
+  // Holds the formula's true value. It's none if that may be undefined.
+  range: Range?,
+  // The most that the computed value can differ from the true one. It's infinite if there's a
+  // warning.
+  error_bound: F64,
+  warnings: List<Warning>,
+}
+
+// The hazard may arise in the last operation of `part`.
+pub data Warning { hazard: Hazard, part: Formula }
+
+pub Warning is Shown {
+  fn text(self) -> Text { "possible {@hazard.description} in {@part}" }
+}
+
+pub fn analyze(formula: Formula, inputs: [Input], precision: Precision) -> Analysis {
+  (graph, root) = Graph.of(formula, inputs, precision)
+  estimate = graph.estimate(root)
+  Analysis { range: estimate.exact(), error_bound: estimate.error(), warnings: warnings_in(graph) }
+}
+
+fn warnings_in(graph: Graph) -> List<Warning> {
+  graph.entries.filter_map(entry => {
+    :unbounded(_, some(hazard)) = entry.estimate else return none
+    Warning { hazard, part: entry.formula.value }
+  })
+}

@@ -1,0 +1,92 @@
+// A formula as a list of nodes, each with its estimate. Equal parts of the formula share one node,
+// since a program gets the same float for each of them.
+
+import ./estimate { Estimate }
+import ./formula { Formula, Operator }
+import ./inputs { Input, Refusal }
+import ./precision { Precision }
+import ./range { Range }
+
+pub type Id = index of Graph.entries
+
+pub type Node =
+  | number(u64)  // These are an F64's bits, so that a node can be a key.
+  | input(Text)
+  | negation(Id)
+  | square_root(Id)
+  | binary(Operator, Id, Id)
+
+pub data Entry { node: Node, formula: Frozen<Formula>, estimate: Estimate }
+
+// A node always comes after its operands.
+pub type Graph {
+  precision: Precision,
+  inputs: Map<Text, Input>,
+  pub readonly entries: List<Entry> = [],
+  ids: Map<Node, Id> = Map(),
+}
+
+// Returns the graph of a formula, and its root.
+pub fn Graph.of(formula: Formula, given: [Input], precision: Precision) -> (Graph, Id) {
+  var graph = Graph { precision, inputs: inputs.by_name(given, precision) }
+  var operands = List<Id>()
+  for part in formula.parts() {
+    node: Node = match part {
+      :number(value) if value.is_finite() => :number(value.bits())
+      :number(_) => fail Refusal.invalid_number
+      :input(name) if graph.inputs.has(name) => :input(name)
+      :input(name) => fail Refusal.missing_input(name)
+      :negation(_) => :negation(pop(edit operands))
+      :square_root(_) => :square_root(pop(edit operands))
+      :binary(operator, _, _) => {
+        right = pop(edit operands)
+        :binary(operator, pop(edit operands), right)
+      }
+    }
+
+    operands.push(graph.add(node))
+  }
+
+  root = pop(edit operands)
+  (graph, root)
+}
+
+fn pop(edit operands: List<Id>) -> Id { operands.pop() else panic("operands are listed first") }
+
+pub fn Graph.formula(self, id: Id) -> Formula { @entries[id].formula.value }
+pub fn Graph.estimate(self, id: Id) -> read Estimate { @entries[id].estimate }
+
+// Returns a node's id, and adds the node if it's new.
+pub fn Graph.add(edit self, take node: Node) -> Id {
+  if @ids.get(node) is some(id) { return id }
+  @entries.push(Entry { node, formula: Frozen.of(@formula_of(node)), estimate: @estimate_of(node) })
+  id = Id.at(@entries, @entries.size - 1)
+  @ids[node] = id
+  id
+}
+
+fn Graph.formula_of(self, node: Node) -> Formula {
+  match node {
+    :number(bits) => :number(F64.from_bits(bits))
+    :input(name) => :input(name)
+    :negation(operand) => :negation(@entries[operand].formula)
+    :square_root(operand) => :square_root(@entries[operand].formula)
+    :binary(operator, left, right) =>
+      :binary(operator, @entries[left].formula, @entries[right].formula)
+  }
+}
+
+fn Graph.estimate_of(self, node: Node) -> Estimate {
+  match node {
+    :number(bits) => Estimate.of_leaf(Range.point(F64.from_bits(bits)), false, @precision)
+    :input(name) => {
+      input = @inputs.get(name) else panic("a formula's inputs are checked as it's read")
+      Estimate.of_leaf(Range { low: input.low, high: input.high }, input.is_exact, @precision)
+    }
+    :negation(operand) => @estimate(operand).negated()
+    :square_root(operand) => @estimate(operand).sqrt(@precision)
+    :binary(:multiply, left, right) if left == right => @estimate(left).squared(@precision)
+    :binary(operator, left, right) =>
+      @estimate(left).combine(operator, @estimate(right), @precision)
+  }
+}

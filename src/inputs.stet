@@ -1,0 +1,45 @@
+// The ranges that a caller gives for a formula's inputs, and the reasons for refusing them.
+
+import ./precision { Precision }
+
+// An input is any real number from `low` to `high`, inclusive, and rounding it to the precision
+// counts as error. If `is_exact`, it's already a float of that precision.
+pub data Input { name: Text, low: F64, high: F64, is_exact: Bool = false }
+
+pub type Refusal =
+  | invalid_range(Text)
+  | no_exact_value(Text)
+  | duplicate_input(Text)
+  | missing_input(Text)
+  | invalid_number
+
+pub Refusal is Shown {
+  fn text(self) -> Text {
+    match self {
+      :invalid_range(name) => "the range of {name} needs finite ends, with the low one first"
+      :no_exact_value(name) => "{name} is exact, but its range has no float of this precision"
+      :duplicate_input(name) => "{name} has more than one range"
+      :missing_input(name) => "{name} has no range"
+      :invalid_number => "a constant is infinite or NaN"
+    }
+  }
+}
+
+pub fn by_name(inputs: [Input], precision: Precision) -> Map<Text, Input> {
+  var named = Map<Text, Input>()
+  for input in inputs {
+    if not (input.low.is_finite() and input.high.is_finite() and input.low <= input.high) {
+      fail Refusal.invalid_range(input.name)
+    }
+
+    // With no value to apply to, any bound would be true, and would mislead.
+    if input.is_exact and precision.round_up(input.low) > input.high {
+      fail Refusal.no_exact_value(input.name)
+    }
+
+    if named.has(input.name) { fail Refusal.duplicate_input(input.name) }
+    named[input.name] = input
+  }
+
+  named
+}
