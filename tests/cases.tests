@@ -1,0 +1,85 @@
+// Random formulas, ranges and points, which lean toward cancellation, underflow and overflow.
+
+import random { Rng }
+import roundoff { Formula, Input, Operator, Precision }
+import ../src/exact { exactly }
+import ./model { Sample, narrowed }
+
+const names: List<Text> = ["x", "y", "z"]
+const constants: List<F64> = [0.0, 1.0, 1.0, -1.0, 2.0, 4.0, 0.5, 0.25, 3.0, 9.0, 0.1, 1000.0]
+
+pub fn pick<T: Copy>(edit rng: Rng, items: [T]) -> T { rng.choice(items) else panic("no items") }
+
+// Later operations reuse earlier ones, so that a formula often has equal parts.
+pub fn random_formula(edit rng: Rng, operations: Int) -> Formula {
+  var parts = names.map(name => Formula.input(name))
+  parts.push(:number(pick(edit rng, constants)))
+  var latest = pick(edit rng, parts)
+  for _ in 0..operations {
+    other = pick(edit rng, parts)
+    latest = match rng.below(10) {
+      0 => latest.negated()
+      1 | 2 => latest.sqrt()
+      3 => other.times(other)
+      4..=6 => other.combine(pick(edit rng, Operator.all), latest)
+      else => latest.combine(pick(edit rng, Operator.all), other)
+    }
+
+    parts.push(latest)
+  }
+
+  latest
+}
+
+pub fn random_inputs(edit rng: Rng, precision: Precision) -> List<Input> {
+  top = precision.max_exponent
+  exponent = match rng.below(10) {
+    0 => top - rng.between(2, 4)
+    1 => rng.between(-top - precision.bits, -top + 2)
+    2 => rng.between(-top - precision.bits, -top + 2) / 2
+    else => rng.between(-3, 6)
+  }
+
+  names.map(name => random_input(edit rng, name, exponent, precision))
+}
+
+fn random_input(edit rng: Rng, name: Str, exponent: Int, precision: Precision) -> Input {
+  start = (1.0 + rng.float()).ldexp(if rng.chance(0.7) { exponent } else { rng.between(-3, 3) })
+  end = match rng.below(8) {
+    0 => 0.0
+    1 => -start * rng.float()
+    2 => start.ldexp(-rng.between(1, 12))
+    3 => start
+    else => start * (1.0 - rng.float().ldexp(-rng.below(8)))
+  }
+
+  sign = if rng.chance(0.8) { 1.0 } else { -1.0 }
+  is_exact = rng.chance(0.5)
+  ends = [start, end].map(x => sign * if is_exact { narrowed(x, precision) } else { x }).sorted()
+  Input { name, low: ends[0], high: ends[1], is_exact }
+}
+
+pub fn random_point(edit rng: Rng, inputs: [Input], precision: Precision) -> Map<Text, Sample> {
+  Map.of(inputs, input => (input.name, random_sample(edit rng, input, precision)))
+}
+
+fn random_sample(edit rng: Rng, input: Input, precision: Precision) -> Sample {
+  width = input.high - input.low
+  drawn = match rng.below(6) {
+    0 => input.low
+    1 => input.high
+    2 => input.low + width * rng.float().ldexp(-rng.below(12))
+    3 => rng.float().ldexp(-rng.below(precision.max_exponent + precision.bits))
+    else => input.low + width * rng.float()
+  }
+
+  anywhere = drawn.clamp(input.low, input.high)
+  nearest = if input.is_exact { narrowed(anywhere, precision) } else { anywhere }
+  if input.is_exact or precision is not :double or nearest == input.high {
+    return Sample { exact: exactly(nearest), nearest }
+  }
+
+  // A real input can lie almost halfway between two doubles.
+  spacing = exactly(nearest.nextafter(input.high) - nearest)
+  Sample { exact: exactly(nearest).plus(spacing.times(exactly(0.499))), nearest }
+}

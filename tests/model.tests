@@ -1,0 +1,62 @@
+// What a formula really gives at one point, both exactly and in the machine's own floats. This uses
+// the package's types, and none of its arithmetic.
+
+import half { BF16, F16 }
+import roundoff { Formula, Precision }
+import ../src/exact { Fraction, exactly }
+
+// An input's true value, and the nearest F64.
+pub data Sample { exact: Fraction, nearest: F64 }
+
+// Returns none where the formula is undefined.
+pub fn true_value(formula: Formula, point: Map<Text, Sample>) -> Fraction? {
+  match formula {
+    :number(value) => exactly(value)
+    :input(name) => point.get(name)?.exact
+    :negation(operand) => true_value(operand.value, point)?.negated()
+    :square_root(operand) => (try true_value(operand.value, point)).sqrt()
+    :binary(operator, left, right) => {
+      x = try true_value(left.value, point)
+      y = try true_value(right.value, point)
+      match operator {
+        :add => x.plus(y)
+        :subtract => x.minus(y)
+        :multiply => x.times(y)
+        :divide => x.over(y)
+      }
+    }
+  }
+}
+
+// Returns none if any step gives an infinity or a NaN. An F64 has more than twice the bits of the
+// narrower formats, so going through one gives the same result as working in them.
+pub fn computed_value(formula: Formula, point: Map<Text, Sample>, precision: Precision) -> F64? {
+  wide = match formula {
+    :number(value) => value
+    :input(name) => (try point.get(name)).nearest
+    :negation(operand) => -(try computed_value(operand.value, point, precision))
+    :square_root(operand) => (try computed_value(operand.value, point, precision)).sqrt()
+    :binary(operator, left, right) => {
+      x = try computed_value(left.value, point, precision)
+      y = try computed_value(right.value, point, precision)
+      match operator {
+        :add => x + y
+        :subtract => x - y
+        :multiply => x * y
+        :divide => x / y
+      }
+    }
+  }
+
+  narrow = narrowed(wide, precision)
+  if narrow.is_finite() { narrow } else { none }
+}
+
+pub fn narrowed(value: F64, precision: Precision) -> F64 {
+  match precision {
+    :half => F16.from_f64(value).to_f32()
+    :bfloat16 => BF16.from_f64(value).to_f32()
+    :single => F32(value)
+    :double => value
+  }
+}

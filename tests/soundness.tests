@@ -1,0 +1,81 @@
+import half
+import random
+import roundoff { Analysis, Formula, Input, Precision, analyze, parse }
+import ../src/exact { exactly }
+import ./cases { pick, random_formula, random_inputs, random_point }
+import ./model { Sample, computed_value, true_value }
+
+// Says which promise the analysis breaks at this point, if any.
+fn broken_promise(
+  analysis: Analysis,
+  formula: Formula,
+  point: Map<Text, Sample>,
+  precision: Precision,
+) -> Str? {
+  truth = true_value(formula, point)
+  if analysis.range is some(range) {
+    value = truth else return "an undefined value has a range"
+    if not (value.is_at_least(range.low) and value.is_at_most(range.high)) { return "out of range" }
+  }
+
+  if analysis.error_bound.is_finite() != analysis.warnings.is_empty() {
+    return "the bound and the warnings disagree"
+  }
+
+  if not analysis.warnings.is_empty() { return none }
+  (some(value), some(computed)) =
+    (truth, computed_value(formula, point, precision)) else return "a warning is missing"
+
+  if exactly(computed).minus(value).abs().is_at_most(analysis.error_bound) {
+    none
+  } else {
+    "the error exceeds the bound"
+  }
+}
+
+test "the true error never exceeds the bound, and trouble always has a warning" (seed: u32) {
+  var rng = random.new(seed), bounded = 0
+  for _ in 0..40 {
+    precision = pick(edit rng, Precision.all)
+    formula = random_formula(edit rng, rng.between(1, 7))
+    inputs = random_inputs(edit rng, precision)
+    analysis = analyze(formula, inputs, precision)
+    if analysis.warnings.is_empty() { bounded += 1 }
+    for _ in 0..8 {
+      point = random_point(edit rng, inputs, precision)
+      if broken_promise(analysis, formula, point, precision) is some(promise) {
+        panic("{promise}: {formula} in {precision.name}, for {inputs}")
+      }
+    }
+  }
+
+  expect bounded >= 10  // Warning about everything wouldn't do.
+}
+
+// Returns the worst error at any half-precision float from `low` to `high`, over the bound.
+fn worst_share_of_bound(text: Str, low: F64, high: F64) -> F64 {
+  formula = parse(text)
+  analysis = analyze(formula, [Input { name: "x", low, high, is_exact: true }], :half)
+  var worst = 0.0
+  for bits in half.F16.from_f64(low).bits()..=half.F16.from_f64(high).bits() {
+    x = F64(half.F16.from_bits(bits).to_f32())
+    if not low <= x <= high { continue }  // An end may have rounded outward.
+    point = Map<Text, Sample>.of_pairs([("x", Sample { exact: exactly(x), nearest: x })])
+    expect broken_promise(analysis, formula, point, :half) is none
+    (some(narrow), some(wide)) = (
+      computed_value(formula, point, :half),
+      computed_value(formula, point, :double),
+    ) else panic("{text} has no value")
+    worst = max(worst, (narrow - wide).abs())
+  }
+
+  worst / analysis.error_bound
+}
+
+test "the bound holds at every float of a range, and is close to the worst error" {
+  // The two roots tend to round the same way, which the bound can't count on.
+  expect worst_share_of_bound("sqrt(x + 1) - sqrt(x)", 1024, 2000) > 0.5
+  expect worst_share_of_bound("x * x - 2", 1.4, 1.4141) > 0.75
+  expect worst_share_of_bound("(x + 0.1) / (x * 3)", 1, 1.25) > 0.5
+  expect worst_share_of_bound("x / 8 * 1000", 0, 1e-5) > 0.75
+}
