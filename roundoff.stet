@@ -4,6 +4,7 @@ pub module
 
 import scan
 import ./src/analysis as analyses
+import ./src/blame
 import ./src/estimate
 import ./src/formula as formulas
 import ./src/inputs as input_ranges
@@ -19,6 +20,7 @@ pub type Refusal = input_ranges.Refusal
 pub type Precision = precisions.Precision
 pub type Range = range.Range
 pub type Analysis = analyses.Analysis
+pub type Blame = blame.Blame
 pub type Warning = analyses.Warning
 pub type Hazard = estimate.Hazard
 

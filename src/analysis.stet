@@ -1,5 +1,6 @@
-// The report on a formula: its range, its error bound and what may go wrong.
+// The report on a formula: its range, its error bound, what's to blame and what may go wrong.
 
+import ./blame { Blame }
 import ./estimate { Hazard }
 import ./formula { Formula }
 import ./graph { Graph }
@@ -13,6 +14,9 @@ pub data Analysis {
   // The most that the computed value can differ from the true one. It's infinite if there's a
   // warning.
   error_bound: F64,
+  // Where the bound comes from, with the largest share first. It's empty if the bound is 0 or
+  // infinite.
+  blame: List<Blame>,
   warnings: List<Warning>,
 }
 
@@ -26,7 +30,12 @@ pub Warning is Shown {
 pub fn analyze(formula: Formula, inputs: [Input], precision: Precision) -> Analysis {
   (graph, root) = Graph.of(formula, inputs, precision)
   estimate = graph.estimate(root)
-  Analysis { range: estimate.exact(), error_bound: estimate.error(), warnings: warnings_in(graph) }
+  Analysis {
+    range: estimate.exact(),
+    error_bound: estimate.error(),
+    blame: blame.rank(graph, root),
+    warnings: warnings_in(graph),
+  }
 }
 
 fn warnings_in(graph: Graph) -> List<Warning> {

@@ -3,8 +3,9 @@
 // In the comments, x and y are the operands' true values, and x' and y' are the floats that a
 // program has for them.
 
+import ./error { Error }
 import ./formula { Operator }
-import ./outward { product_up, quotient_up, root_down, root_up, sum_down, sum_up }
+import ./outward { product_up, quotient_up, root_down, root_up, sum_down }
 import ./precision { Precision }
 import ./range { Range }
 
@@ -21,7 +22,7 @@ pub type Estimate =
   | unbounded(Range?, Hazard?)
 
 // The true value is in `exact`, the program's is in `computed`, and they're at most `error` apart.
-pub data Bounds { exact: Range, computed: Range, error: F64 }
+pub data Bounds { exact: Range, computed: Range, error: Error }
 
 // How much of an operation's result can be lost when it's rounded.
 type Loss = nothing | only_underflow | last_bits
@@ -34,12 +35,12 @@ pub fn Estimate.exact(self) -> Range? {
 }
 
 pub fn Estimate.error(self) -> F64 {
-  if self is :bounded(bounds) { bounds.error } else { F64.infinity() }
+  if self is :bounded(bounds) { bounds.error.total } else { F64.infinity() }
 }
 
 // Estimates an input or a constant. Unless it's exact, it's rounded on its way in.
 pub fn Estimate.of_leaf(range: Range, is_exact: Bool, precision: Precision) -> Estimate {
-  unrounded = Bounds { exact: range, computed: range, error: 0.0 }
+  unrounded = Bounds { exact: range, computed: range, error: Error.inherited() }
   unrounded.rounded(if is_exact { :nothing } else { :last_bits }, precision)
 }
 
@@ -56,9 +57,14 @@ pub fn Estimate.sqrt(self, precision: Precision) -> Estimate {
 
   // √x' - √x = (x' - x) / (√x' + √x), which is also at most √|x' - x|.
   divisor = sum_down(computed.low, exact.low)
-  steepest = root_up(x.error)
-  error = if divisor > 0.0 { min(quotient_up(x.error, divisor), steepest) } else { steepest }
-  Bounds { exact, computed, error }.rounded(:last_bits, precision)
+  steepest = root_up(x.error.total)
+  carried = if divisor > 0.0 {
+    min(quotient_up(x.error.total, divisor), steepest)
+  } else {
+    steepest
+  }
+
+  Bounds { exact, computed, error: Error.inherited(carried) }.rounded(:last_bits, precision)
 }
 
 pub fn Estimate.combine(
@@ -95,7 +101,9 @@ fn Estimate.plus(self, right: Estimate, precision: Precision) -> Estimate {
     :last_bits
   }
 
-  Bounds { exact, computed, error: sum_up(x.error, y.error) }.rounded(loss, precision)
+  Bounds { exact, computed, error: Error.inherited(x.error.total, y.error.total) }.rounded(
+    loss, precision,
+  )
 }
 
 fn Estimate.times(
@@ -110,9 +118,9 @@ fn Estimate.times(
   computed = multiply(x.computed, y.computed)
 
   // x'y' - xy = (x' - x)y' + x(y' - y)
-  error = sum_up(
-    product_up(x.error, y.computed.largest_magnitude()),
-    product_up(y.error, x.exact.largest_magnitude()),
+  error = Error.inherited(
+    product_up(x.error.total, y.computed.largest_magnitude()),
+    product_up(y.error.total, x.exact.largest_magnitude()),
   )
 
   scale = as_power_of_two(x.computed) else as_power_of_two(y.computed)
@@ -131,9 +139,9 @@ fn Estimate.over(self, right: Estimate, precision: Precision) -> Estimate {
 
   // x'/y' - x/y = (x' - x) / y' + (x/y)(y - y') / y'
   divisor = y.computed.smallest_magnitude()
-  error = sum_up(
-    quotient_up(x.error, divisor),
-    product_up(quotient_up(y.error, divisor), exact.largest_magnitude()),
+  error = Error.inherited(
+    quotient_up(x.error.total, divisor),
+    product_up(quotient_up(y.error.total, divisor), exact.largest_magnitude()),
   )
 
   scale = as_power_of_two(y.computed).map(power => -power)
@@ -153,7 +161,11 @@ fn loss_when_scaled(scale: Int?) -> Loss {
 }
 
 fn Bounds.negated(self) -> Bounds {
-  Bounds { ..self, exact: @exact.negated(), computed: @computed.negated() }
+  Bounds {
+    exact: @exact.negated(),
+    computed: @computed.negated(),
+    error: Error.inherited(@error.total),
+  }
 }
 
 // Takes the bounds on an operation's result before it's rounded, and adds the rounding.
@@ -165,8 +177,8 @@ fn Bounds.rounded(self, loss: Loss, precision: Precision) -> Estimate {
     return :unbounded(@exact, :overflow)
   }
 
-  error = sum_up(@error, rounding_error(@computed, loss, precision))
-  if not error.is_finite() { return :unbounded(@exact, :overflow) }
+  error = @error.plus_own(rounding_error(@computed, loss, precision))
+  if not error.total.is_finite() { return :unbounded(@exact, :overflow) }
   :bounded(Bounds { exact: @exact, computed: Range { low, high }, error })
 }
 

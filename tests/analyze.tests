@@ -1,7 +1,5 @@
 import roundoff { Analysis, Formula, Input, Precision, Range, analyze, parse }
-
-fn real(name: Str, low: F64, high: F64) -> Input { Input { name, low, high } }
-fn float(name: Str, low: F64, high: F64) -> Input { Input { name, low, high, is_exact: true } }
+import ./cases { float, real }
 
 fn of_x(text: Str, x: Input, precision: Precision = :single) -> Analysis {
   analyze(parse(text), [x], precision)

@@ -8,6 +8,9 @@ import ./model { Sample, narrowed }
 const names: List<Text> = ["x", "y", "z"]
 const constants: List<F64> = [0.0, 1.0, 1.0, -1.0, 2.0, 4.0, 0.5, 0.25, 3.0, 9.0, 0.1, 1000.0]
 
+pub fn real(name: Str, low: F64, high: F64) -> Input { Input { name, low, high } }
+pub fn float(name: Str, low: F64, high: F64) -> Input { Input { name, low, high, is_exact: true } }
+
 pub fn pick<T: Copy>(edit rng: Rng, items: [T]) -> T { rng.choice(items) else panic("no items") }
 
 // Later operations reuse earlier ones, so that a formula often has equal parts.

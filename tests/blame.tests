@@ -1,0 +1,43 @@
+import random
+import roundoff { Input, Precision, analyze, parse }
+import ./cases { float, pick, random_formula, random_inputs, real }
+
+fn blame_for(text: Str, inputs: [Input]) -> Text {
+  analyze(parse(text), inputs, :single).blame
+    .map(blame => "{blame.part}: {(blame.share * 100.0).to_fixed(0)}%")
+    .join(", ")
+}
+
+test "a share is what a rounding adds to the bound, after the operations above it scale it" {
+  expect blame_for("(x + 1) * 3", [float("x", 1, 2)]) == "(x + 1) * 3: 57%, x + 1: 43%"
+  expect blame_for("-(x + 1) * 3", [real("x", 1, 2)]) == "-(x + 1) * 3: 47%, x + 1: 35%, x: 18%"
+}
+
+test "cancellation is blamed on the roundings that it exposes" {
+  expect blame_for("x * x - y * y", [float("x", 1000, 1001), float("y", 1000, 1001)])
+    == "x * x: 50%, y * y: 50%"
+}
+
+test "a part that occurs twice is listed once" {
+  expect blame_for("(x + 1) * (x + 1)", [float("x", 2, 2.5)])
+    == "x + 1: 64%, (x + 1) * (x + 1): 36%"
+}
+
+test "nothing is blamed for no error, or for one with no bound" {
+  expect blame_for("x * 2", [float("x", 1, 2)]) == ""
+  expect blame_for("(x + 1) / x", [real("x", 0, 2)]) == ""
+}
+
+test "the shares add up to the whole bound, with the largest first" (seed: u32) {
+  var rng = random.new(seed)
+  for _ in 0..100 {
+    precision = pick(edit rng, Precision.all)
+    formula = random_formula(edit rng, rng.between(1, 9))
+    analysis = analyze(formula, random_inputs(edit rng, precision), precision)
+    shares = analysis.blame.map(blame => blame.share)
+    whole = if 0.0 < analysis.error_bound < F64.infinity() { 1.0 } else { 0.0 }
+    expect (shares.sum() - whole).abs() < 1e-12
+    expect shares.reversed().is_sorted() and shares.all(share => 0.0 < share <= 1.0)
+    expect analysis.blame.all(blame => formula.parts().has(blame.part))
+  }
+}
