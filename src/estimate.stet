@@ -8,6 +8,7 @@ import ./formula { Operator }
 import ./outward { product_up, quotient_up, root_down, root_up, sum_down }
 import ./precision { Precision }
 import ./range { Range }
+import ./relative { Relative }
 
 pub table Hazard | description: Str {
   overflow       | "overflow"
@@ -22,7 +23,7 @@ pub type Estimate =
   | unbounded(Range?, Hazard?)
 
 // The true value is in `exact`, the program's is in `computed`, and they're at most `error` apart.
-pub data Bounds { exact: Range, computed: Range, error: Error }
+pub data Bounds { exact: Range, computed: Range, error: Error, relative: Relative? }
 
 // How much of an operation's result can be lost when it's rounded.
 type Loss = nothing | only_underflow | last_bits
@@ -40,7 +41,13 @@ pub fn Estimate.error(self) -> F64 {
 
 // Estimates an input or a constant. Unless it's exact, it's rounded on its way in.
 pub fn Estimate.of_leaf(range: Range, is_exact: Bool, precision: Precision) -> Estimate {
-  unrounded = Bounds { exact: range, computed: range, error: Error.inherited() }
+  unrounded = Bounds {
+    exact: range,
+    computed: range,
+    error: Error.inherited(:absolute),
+    relative: none,
+  }
+
   unrounded.rounded(if is_exact { :nothing } else { :last_bits }, precision)
 }
 
@@ -64,7 +71,12 @@ pub fn Estimate.sqrt(self, precision: Precision) -> Estimate {
     steepest
   }
 
-  Bounds { exact, computed, error: Error.inherited(carried) }.rounded(:last_bits, precision)
+  Bounds {
+    exact,
+    computed,
+    error: Error.inherited(:absolute, carried),
+    relative: x.relative?.sqrt(),
+  }.rounded(:last_bits, precision)
 }
 
 pub fn Estimate.combine(
@@ -101,9 +113,10 @@ fn Estimate.plus(self, right: Estimate, precision: Precision) -> Estimate {
     :last_bits
   }
 
-  Bounds { exact, computed, error: Error.inherited(x.error.total, y.error.total) }.rounded(
-    loss, precision,
-  )
+  error = Error.inherited(:absolute, x.error.total, y.error.total)
+  has_one_sign = min(xs.low, ys.low) >= 0.0 or max(xs.high, ys.high) <= 0.0
+  relative = if has_one_sign and y.relative is some(other) { x.relative?.plus(other) } else { none }
+  Bounds { exact, computed, error, relative }.rounded(loss, precision)
 }
 
 fn Estimate.times(
@@ -119,12 +132,19 @@ fn Estimate.times(
 
   // x'y' - xy = (x' - x)y' + x(y' - y)
   error = Error.inherited(
+    :absolute,
     product_up(x.error.total, y.computed.largest_magnitude()),
     product_up(y.error.total, x.exact.largest_magnitude()),
   )
 
+  relative = if y.relative is some(other) {
+    x.relative?.times(other, xs.largest_magnitude(), y.computed.largest_magnitude())
+  } else {
+    none
+  }
+
   scale = as_power_of_two(x.computed) else as_power_of_two(y.computed)
-  Bounds { exact, computed, error }.rounded(loss_when_scaled(scale), precision)
+  Bounds { exact, computed, error, relative }.rounded(loss_when_scaled(scale), precision)
 }
 
 fn Estimate.over(self, right: Estimate, precision: Precision) -> Estimate {
@@ -140,12 +160,19 @@ fn Estimate.over(self, right: Estimate, precision: Precision) -> Estimate {
   // x'/y' - x/y = (x' - x) / y' + (x/y)(y - y') / y'
   divisor = y.computed.smallest_magnitude()
   error = Error.inherited(
+    :absolute,
     quotient_up(x.error.total, divisor),
     product_up(quotient_up(y.error.total, divisor), exact.largest_magnitude()),
   )
 
+  relative = if y.relative is some(other) {
+    x.relative?.over(other, ys.smallest_magnitude(), divisor)
+  } else {
+    none
+  }
+
   scale = as_power_of_two(y.computed).map(power => -power)
-  Bounds { exact, computed, error }.rounded(loss_when_scaled(scale), precision)
+  Bounds { exact, computed, error, relative }.rounded(loss_when_scaled(scale), precision)
 }
 
 // Returns n if the range's only number is 2^n or its negative.
@@ -164,7 +191,8 @@ fn Bounds.negated(self) -> Bounds {
   Bounds {
     exact: @exact.negated(),
     computed: @computed.negated(),
-    error: Error.inherited(@error.total),
+    error: Error.inherited(:absolute, @error.total),
+    relative: @relative?.negated(),
   }
 }
 
@@ -177,9 +205,28 @@ fn Bounds.rounded(self, loss: Loss, precision: Precision) -> Estimate {
     return :unbounded(@exact, :overflow)
   }
 
-  error = @error.plus_own(rounding_error(@computed, loss, precision))
+  own = rounding_error(@computed, loss, precision)
+  error = @best_absolute().plus_own(own)
   if not error.total.is_finite() { return :unbounded(@exact, :overflow) }
-  :bounded(Bounds { exact: @exact, computed: Range { low, high }, error })
+
+  can_underflow = @computed.smallest_magnitude() < precision.smallest_normal()
+  relative = @best_relative()?.rounded(own, @exact.smallest_magnitude(), can_underflow, precision)
+  :bounded(Bounds { exact: @exact, computed: Range { low, high }, error, relative })
+}
+
+// Each kind of bound implies one of the other kind, which may be the tighter.
+fn Bounds.best_absolute(self) -> Error {
+  implied = @relative?.absolute(@exact.largest_magnitude()) else return @error
+  if implied.total < @error.total { implied } else { @error }
+}
+
+fn Bounds.best_relative(self) -> Relative? {
+  if @error.total == 0.0 { return Relative.new(@error) }
+  smallest = @exact.smallest_magnitude()
+  if not smallest > 0.0 { return @relative }
+  implied = quotient_up(@error.total, smallest)
+  if @relative is some(relative) and relative.whole_ratio(smallest) <= implied { return relative }
+  Relative.new(Error { ..@error, total: implied })
 }
 
 fn rounding_error(values: Range, loss: Loss, precision: Precision) -> F64 {
@@ -187,7 +234,7 @@ fn rounding_error(values: Range, loss: Loss, precision: Precision) -> F64 {
   match loss {
     :nothing => 0.0
     :only_underflow if values.smallest_magnitude() >= precision.smallest_normal() => 0.0
-    :only_underflow => precision.rounding_error(precision.smallest_normal())
+    :only_underflow => precision.underflow_error()
     :last_bits => precision.rounding_error(values.largest_magnitude())
   }
 }

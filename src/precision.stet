@@ -31,6 +31,8 @@ pub fn Precision.rounding_error(self, magnitude: F64) -> F64 {
   min(max(half_spacing, 5e-324), magnitude)
 }
 
+pub fn Precision.underflow_error(self) -> F64 { @rounding_error(@smallest_normal()) }
+
 fn Precision.largest(self) -> F64 { (2.0 - F64(1.0).ldexp(1 - @bits)).ldexp(@max_exponent) }
 
 pub fn Precision.smallest_normal(self) -> F64 { F64(1.0).ldexp(1 - @max_exponent) }

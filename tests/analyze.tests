@@ -19,6 +19,15 @@ test "a range and a bound are carried up the tree" {
   expect analysis.error_bound == F64(7.0).ldexp(-23)
 }
 
+test "a wide range doesn't charge its small values with the error of its large ones" {
+  unit = F64(1.0).ldexp(-24)
+  expect of_x("1 / x", real("x", 1e-3, 1e3)).error_bound < 2.0 * unit * 1e3
+  expect of_x("1 / (sqrt(x + 1) + sqrt(x))", real("x", 0, 1e8)).error_bound < 4.0 * unit
+
+  inputs = [real("x", -1, 1), real("y", -1, 1)]
+  expect analyze(parse("sqrt(x * x + y * y)"), inputs, :single).error_bound < 4.0 * unit
+}
+
 test "a constant is an F64, which a narrower precision has to round" {
   expect analyze(parse("0.1"), [], :double).error_bound == 0.0
   expect analyze(parse("0.1"), [], :single).error_bound == F64(F32(0.1)) - 0.1

@@ -78,4 +78,6 @@ test "the bound holds at every float of a range, and is close to the worst error
   expect worst_share_of_bound("x * x - 2", 1.4, 1.4141) > 0.75
   expect worst_share_of_bound("(x + 0.1) / (x * 3)", 1, 1.25) > 0.5
   expect worst_share_of_bound("x / 8 * 1000", 0, 1e-5) > 0.75
+  expect worst_share_of_bound("1 / (x * 3)", 0.01, 2) > 0.4
+  expect worst_share_of_bound("sqrt(x * x)", 0, 1e-3) > 0.9  // Here the square underflows.
 }
