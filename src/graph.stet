@@ -56,6 +56,14 @@ fn pop(edit operands: List<Id>) -> Id { operands.pop() else panic("operands are 
 pub fn Graph.formula(self, id: Id) -> Formula { @entries[id].formula.value }
 pub fn Graph.estimate(self, id: Id) -> read Estimate { @entries[id].estimate }
 
+pub fn Graph.node(self, id: Id) -> Node { @entries[id].node }
+
+pub fn Graph.as_number(self, id: Id) -> F64? {
+  if @entries[id].node is :number(bits) { F64.from_bits(bits) } else { none }
+}
+
+pub fn Graph.number(edit self, value: F64) -> Id { @add(:number(value.bits())) }
+
 // Returns a node's id, and adds the node if it's new.
 pub fn Graph.add(edit self, take node: Node) -> Id {
   if @ids.get(node) is some(id) { return id }
