@@ -11,6 +11,7 @@ import ./src/inputs as input_ranges
 import ./src/parser
 import ./src/precision as precisions
 import ./src/range
+import ./src/search
 
 pub type Formula = formulas.Formula
 pub type Operator = formulas.Operator
@@ -23,6 +24,7 @@ pub type Analysis = analyses.Analysis
 pub type Blame = blame.Blame
 pub type Warning = analyses.Warning
 pub type Hazard = estimate.Hazard
+pub type Rewrite = search.Rewrite
 
 // Reads a formula made of numbers, names, + - * /, parentheses and sqrt(…).
 pub fn parse(text: Str) -> Formula fails ParseError { parser.parse(text) }
@@ -31,4 +33,10 @@ pub fn parse(text: Str) -> Formula fails ParseError { parser.parse(text) }
 // any inputs within their ranges.
 pub fn analyze(formula: Formula, inputs: [Input], precision: Precision) -> Analysis fails Refusal {
   analyses.analyze(formula, inputs, precision)
+}
+
+// Returns the best version found that's mathematically equal to the formula on these ranges, or
+// none if no version with a strictly smaller bound was found.
+pub fn improve(formula: Formula, inputs: [Input], precision: Precision) -> Rewrite? fails Refusal {
+  search.improve(formula, inputs, precision)
 }

@@ -16,7 +16,17 @@ pub type Node =
   | square_root(Id)
   | binary(Operator, Id, Id)
 
-pub data Entry { node: Node, formula: Frozen<Formula>, estimate: Estimate }
+pub fn Node.with_operands(self, replacement: fn(Id) -> Id) -> Node {
+  match self {
+    :number(_) | :input(_) => self
+    :negation(operand) => :negation(replacement(operand))
+    :square_root(operand) => :square_root(replacement(operand))
+    :binary(operator, left, right) => :binary(operator, replacement(left), replacement(right))
+  }
+}
+
+// `size` counts the formula's nodes as a tree, with every repetition.
+pub data Entry { node: Node, formula: Frozen<Formula>, size: Int, estimate: Estimate }
 
 // A node always comes after its operands.
 pub type Graph {
@@ -56,6 +66,7 @@ fn pop(edit operands: List<Id>) -> Id { operands.pop() else panic("operands are 
 pub fn Graph.formula(self, id: Id) -> Formula { @entries[id].formula.value }
 pub fn Graph.estimate(self, id: Id) -> read Estimate { @entries[id].estimate }
 
+pub fn Graph.size(self, id: Id) -> Int { @entries[id].size }
 pub fn Graph.node(self, id: Id) -> Node { @entries[id].node }
 
 pub fn Graph.as_number(self, id: Id) -> F64? {
@@ -67,7 +78,13 @@ pub fn Graph.number(edit self, value: F64) -> Id { @add(:number(value.bits())) }
 // Returns a node's id, and adds the node if it's new.
 pub fn Graph.add(edit self, take node: Node) -> Id {
   if @ids.get(node) is some(id) { return id }
-  @entries.push(Entry { node, formula: Frozen.of(@formula_of(node)), estimate: @estimate_of(node) })
+  @entries.push(Entry {
+    node,
+    formula: Frozen.of(@formula_of(node)),
+    size: @size_of(node),
+    estimate: @estimate_of(node),
+  })
+
   id = Id.at(@entries, @entries.size - 1)
   @ids[node] = id
   id
@@ -81,6 +98,14 @@ fn Graph.formula_of(self, node: Node) -> Formula {
     :square_root(operand) => :square_root(@entries[operand].formula)
     :binary(operator, left, right) =>
       :binary(operator, @entries[left].formula, @entries[right].formula)
+  }
+}
+
+fn Graph.size_of(self, node: Node) -> Int {
+  match node {
+    :number(_) | :input(_) => 1
+    :negation(operand) | :square_root(operand) => 1 + @size(operand)
+    :binary(_, left, right) => 1 + @size(left) + @size(right)
   }
 }
 
