@@ -78,6 +78,12 @@ pub fn Chain.join(self, edit graph: Graph, links: [Link]) -> Id {
   @link_up(edit graph, others)
 }
 
+// Joins links after splitting each of them, so that their parts can cancel.
+pub fn Chain.flatten(self, edit graph: Graph, links: [Link]) -> Id {
+  parts = links.flat_map(link => @split(edit graph, link))
+  @join(edit graph, parts)
+}
+
 fn without_opposites(links: [Link]) -> List<Link> {
   var kept = List<Link>()
   for link in links {

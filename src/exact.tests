@@ -36,12 +36,12 @@ pub fn Fraction.over(self, other: Fraction) -> Fraction? {
   }
 }
 
-// This is exact if the root is a fraction, and is otherwise right to 400 bits.
-pub fn Fraction.sqrt(self) -> Fraction? {
+// This is exact if the root is a fraction, and is otherwise right to this many bits.
+pub fn Fraction.sqrt(self, bits: Size = 400) -> Fraction? {
   if @numerator.negative { return none }
   Fraction {
-    numerator: @numerator.mul(@denominator).shl(800).magnitude.sqrt().to_integer(),
-    denominator: @denominator.shl(400),
+    numerator: @numerator.mul(@denominator).shl(2 * bits).magnitude.sqrt().to_integer(),
+    denominator: @denominator.shl(bits),
   }
 }
 

@@ -1,8 +1,7 @@
 import random
-import roundoff { Formula, Input, Precision, analyze, improve, parse }
-import ../src/exact { exactly }
+import roundoff { Input, Precision, analyze, improve, parse }
 import ./cases { float, pick, random_formula, random_inputs, random_point, real }
-import ./model { Sample, true_value }
+import ./model { are_equal_at }
 
 fn best(text: Str, inputs: [Input], precision: Precision = :single) -> Text {
   rewrite = improve(parse(text), inputs, precision) else return "none"
@@ -27,6 +26,51 @@ test "a product is regrouped so that it can't overflow" {
   expect best("x * y / z", inputs, :half) == "x / z * y"
 }
 
+test "a difference with a root in it is turned into a sum" {
+  x = [real("x", 1e4, 1e6)]
+  expect best("sqrt(x + 1) - sqrt(x)", x) == "1 / (sqrt(x + 1) + sqrt(x))"
+  expect best("1 / (sqrt(x + 1) - sqrt(x))", x) == "sqrt(x + 1) + sqrt(x)"
+  expect best("(sqrt(1 + x) - 1) / x", [real("x", 1e-6, 1e-3)]) == "1 / (sqrt(1 + x) + 1)"
+}
+
+test "the quadratic formula is rewritten only for the root that cancels" {
+  inputs = [real("a", 1, 2), real("b", 1e3, 1e4), real("c", 1, 2)]
+  expect best("(-b + sqrt(b * b - 4 * a * c)) / (2 * a)", inputs)
+    == "2 * (c / (-b - sqrt(b * b - 4 * a * c)))"
+  expect best("(-b - sqrt(b * b - 4 * a * c)) / (2 * a)", inputs) == "none"
+}
+
+test "differences of products are factored" {
+  inputs = [float("x", 1000, 1001), float("y", 1000, 1001), real("h", 1e-6, 1e-5)]
+  expect best("x * x - y * y", inputs) == "(x - y) * (x + y)"
+  expect best("h * x - h * y", inputs) == "(x - y) * h"
+  expect best("((x + h) * (x + h) - x * x) / h", inputs) == "2 * x + h"
+}
+
+test "fractions are put over a common denominator" {
+  x = [real("x", 1e3, 1e6)]
+  expect best("1 / x - 1 / (x + 1)", x) == "1 / x / (x + 1)"
+  expect best("x / (x + 1) - 1", x) == "-1 / (x + 1)"
+}
+
+test "a product is multiplied out to save a small term, or to avoid overflow" {
+  expect best("y * (1 + x)", [float("x", 1e-6, 1e-3), float("y", 1, 1.9)]) == "y + x * y"
+  expect best("(x + y) / 2", [float("x", 1e38, 3e38), float("y", 1e38, 3e38)])
+    == "0.5 * x + 0.5 * y"
+}
+
+test "roots are merged, and the root of a square goes only if the sign is known" {
+  expect best("sqrt(x) * sqrt(y)", [real("x", 1, 3), real("y", 1, 3)]) == "sqrt(x * y)"
+  expect best("sqrt(x) * sqrt(x)", [float("x", 0, 3)]) == "x"
+  expect best("sqrt(x * x)", [real("x", 0, 3)]) == "x"
+  expect best("sqrt(x * x)", [real("x", -1e30, -1)]) == "-x"
+  expect best("sqrt(x * x)", [real("x", -1, 3)]) == "none"
+}
+
+test "a conjugate that may be zero isn't divided by" {
+  expect best("sqrt(x + y) - sqrt(x)", [real("x", 0, 1e6), real("y", 0, 1)]) == "none"
+}
+
 test "nothing is offered unless the bound is strictly smaller" {
   expect best("x + y", [real("x", 1, 2), real("y", 1, 2)]) == "none"
   expect best("x * 1", [real("x", 1, 2)]) == "none"
@@ -46,15 +90,6 @@ test "senseless ranges are refused here too" {
   expect best("x", [real("x", 2, 1)]) fails :invalid_range("x")
 }
 
-// The model's irrational roots are right to 400 bits, so with those it can only tell that two
-// values are far closer than any float could show.
-fn are_equal_at(a: Formula, b: Formula, point: Map<Text, Sample>, error_bound: F64) -> Bool {
-  (some(x), some(y)) = (true_value(a, point), true_value(b, point)) else return false
-  has_root = a.parts().any(part => part is :square_root(_))
-  gap = x.minus(y).abs().times(exactly(1e30))
-  gap.is_at_most(if has_root { max(error_bound, 1e-40) } else { 0.0 })
-}
-
 test "a rewrite has the same true value, and a strictly smaller bound" (seed: u32) {
   var rng = random.new(seed), rewrites = 0
   for _ in 0..60 {
@@ -63,16 +98,11 @@ test "a rewrite has the same true value, and a strictly smaller bound" (seed: u3
     inputs = random_inputs(edit rng, precision)
     rewrite = improve(formula, inputs, precision) else continue
     rewrites += 1
-    bound = rewrite.analysis.error_bound
-    expect bound < analyze(formula, inputs, precision).error_bound
+    expect rewrite.analysis.error_bound < analyze(formula, inputs, precision).error_bound
     expect rewrite.analysis == analyze(rewrite.formula, inputs, precision)
     for _ in 0..4 {
-      if not are_equal_at(
-        formula,
-        rewrite.formula,
-        random_point(edit rng, inputs, precision),
-        bound,
-      ) {
+      point = random_point(edit rng, inputs, precision)
+      if not are_equal_at(formula, rewrite.formula, point) {
         panic("{formula} isn't {rewrite.formula} in {precision.name}, for {inputs}")
       }
     }

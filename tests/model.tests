@@ -9,15 +9,15 @@ import ../src/exact { Fraction, exactly }
 pub data Sample { exact: Fraction, nearest: F64 }
 
 // Returns none where the formula is undefined.
-pub fn true_value(formula: Formula, point: Map<Text, Sample>) -> Fraction? {
+pub fn true_value(formula: Formula, point: Map<Text, Sample>, root_bits: Size = 400) -> Fraction? {
   match formula {
     :number(value) => exactly(value)
     :input(name) => point.get(name)?.exact
-    :negation(operand) => true_value(operand.value, point)?.negated()
-    :square_root(operand) => (try true_value(operand.value, point)).sqrt()
+    :negation(operand) => true_value(operand.value, point, root_bits)?.negated()
+    :square_root(operand) => (try true_value(operand.value, point, root_bits)).sqrt(root_bits)
     :binary(operator, left, right) => {
-      x = try true_value(left.value, point)
-      y = try true_value(right.value, point)
+      x = try true_value(left.value, point, root_bits)
+      y = try true_value(right.value, point, root_bits)
       match operator {
         :add => x.plus(y)
         :subtract => x.minus(y)
@@ -26,6 +26,15 @@ pub fn true_value(formula: Formula, point: Map<Text, Sample>) -> Fraction? {
       }
     }
   }
+}
+
+// The model can't hold an irrational root exactly, so with roots it checks that the values differ
+// by less than the smallest F64. It needs thousands of bits for that, when they're near the
+// largest.
+pub fn are_equal_at(a: Formula, b: Formula, point: Map<Text, Sample>) -> Bool {
+  (some(x), some(y)) = (true_value(a, point, 5000), true_value(b, point, 5000)) else return false
+  has_root = a.parts().any(part => part is :square_root(_))
+  x.minus(y).abs().is_at_most(if has_root { 5e-324 } else { 0.0 })
 }
 
 // Returns none if any step gives an infinity or a NaN. An F64 has more than twice the bits of the
