@@ -8,13 +8,13 @@ import ./range { Range }
 // Returns other ways to write a node, whether or not they're better.
 pub fn rewrites(edit graph: Graph, id: Id) -> List<Id> {
   match graph.node(id) {
-    :number(_) | :input(_) | :negation(_) => []
+    :number(_) | :input(_) => []
     :square_root(operand) => if root_of_square(edit graph, operand) is some(root) {
       [root]
     } else {
       []
     }
-    :binary(:add | :subtract, _, _) => rewrite_chain(edit graph, :sum, id)
+    :negation(_) | :binary(:add | :subtract, _, _) => rewrite_chain(edit graph, :sum, id)
     :binary(:multiply | :divide, _, _) => rewrite_chain(edit graph, :product, id)
   }
 }

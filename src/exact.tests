@@ -49,6 +49,10 @@ pub fn Fraction.negated(self) -> Fraction { Fraction { ..self, numerator: @numer
 pub fn Fraction.abs(self) -> Fraction { Fraction { ..self, numerator: @numerator.abs() } }
 pub fn Fraction.minus(self, other: Fraction) -> Fraction { @plus(other.negated()) }
 
+pub fn Fraction.doubled(self, times: Size) -> Fraction {
+  Fraction { ..self, numerator: @numerator.shl(times) }
+}
+
 pub fn Fraction.is_at_most(self, limit: F64) -> Bool {
   if limit.is_finite() { @minus(exactly(limit)).numerator.sign() <= 0 } else { limit > 0.0 }
 }

@@ -13,6 +13,7 @@ test "terms and factors that cancel are removed" {
   expect best("x + y - x", inputs) == "y"
   expect best("x * y / x", inputs) == "y"
   expect best("sqrt(x + y - x) / y", inputs) == "sqrt(y) / y"
+  expect best("-sqrt(sqrt(sqrt(sqrt(y)) * sqrt(sqrt(y)) - sqrt(y)))", inputs) == "0"
 }
 
 test "small terms are added first, and close ones are subtracted first" {

@@ -2,7 +2,7 @@
 // the package's types, and none of its arithmetic.
 
 import half { BF16, F16 }
-import roundoff { Formula, Precision }
+import roundoff { Formula, Precision, parse }
 import ../src/exact { Fraction, exactly }
 
 // An input's true value, and the nearest F64.
@@ -19,8 +19,8 @@ pub fn true_value(formula: Formula, point: Map<Text, Sample>, root_bits: Size = 
       x = try true_value(left.value, point, root_bits)
       y = try true_value(right.value, point, root_bits)
       match operator {
-        :add => x.plus(y)
-        :subtract => x.minus(y)
+        :add => without_noise(x.plus(y), x, formula, root_bits)
+        :subtract => without_noise(x.minus(y), x, formula, root_bits)
         :multiply => x.times(y)
         :divide => x.over(y)
       }
@@ -28,13 +28,22 @@ pub fn true_value(formula: Formula, point: Map<Text, Sample>, root_bits: Size = 
   }
 }
 
+// Inexact roots leave a trace of a sum that's really zero, which a later root would magnify or
+// refuse.
+fn without_noise(sum: Fraction, term: Fraction, formula: Formula, root_bits: Size) -> Fraction {
+  is_noise =
+    has_root(formula) and sum.abs().doubled(root_bits * 3 / 4).minus(term.abs()).is_at_most(0.0)
+  if is_noise { exactly(0.0) } else { sum }
+}
+
+fn has_root(formula: Formula) -> Bool { formula.parts().any(part => part is :square_root(_)) }
+
 // The model can't hold an irrational root exactly, so with roots it checks that the values differ
 // by less than the smallest F64. It needs thousands of bits for that, when they're near the
 // largest.
 pub fn are_equal_at(a: Formula, b: Formula, point: Map<Text, Sample>) -> Bool {
   (some(x), some(y)) = (true_value(a, point, 5000), true_value(b, point, 5000)) else return false
-  has_root = a.parts().any(part => part is :square_root(_))
-  x.minus(y).abs().is_at_most(if has_root { 5e-324 } else { 0.0 })
+  x.minus(y).abs().is_at_most(if has_root(a) { 5e-324 } else { 0.0 })
 }
 
 // Returns none if any step gives an infinity or a NaN. An F64 has more than twice the bits of the
@@ -68,4 +77,10 @@ pub fn narrowed(value: F64, precision: Precision) -> F64 {
     :single => F32(value)
     :double => value
   }
+}
+
+test "the model sees that roots cancel" {
+  formula = parse("sqrt(sqrt(sqrt(3)) * sqrt(sqrt(3)) - sqrt(3))")
+  expect are_equal_at(formula, :number(0.0), Map())
+  expect not are_equal_at(parse("sqrt(3 + 1e-300) - sqrt(3)"), :number(0.0), Map())
 }
