@@ -37,7 +37,7 @@ fn rewrite_chain(edit graph: Graph, chain: Chain, id: Id) -> List<Id> {
       found.push(chain.join(edit graph, [pair] + others))
       found.push(chain.join(edit graph, [pair, rest]))
       for merged in rewrite_pair(edit graph, chain, a, b) {
-        found.push(chain.join(edit graph, [Link { id: merged }] + others))
+        found.push(chain.join(edit graph, [Link { id: merged }] + others[..]))
       }
     }
   }

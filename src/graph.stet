@@ -90,6 +90,22 @@ pub fn Graph.add(edit self, take node: Node) -> Id {
   id
 }
 
+// Removes every node after the first `count`, apart from those that `kept` is made of. Returns the
+// new id of `kept`. Any other id of a later node is no longer valid.
+pub fn Graph.prune(edit self, count: Size, kept: Id) -> Id {
+  removed = @entries.split_off(count).map(entry => entry.node)
+  for node in removed { _ = @ids.swap_remove(node) }
+
+  @restore(kept, count, removed)
+}
+
+// This only recurses through removed nodes, which a search builds a few levels at a time.
+fn Graph.restore(edit self, id: Id, count: Size, removed: [Node]) -> Id {
+  if Int(id) < count { return id }
+  node = removed[Int(id) - count].with_operands(operand => @restore(operand, count, removed))
+  @add(node)
+}
+
 fn Graph.formula_of(self, node: Node) -> Formula {
   match node {
     :number(bits) => :number(F64.from_bits(bits))

@@ -41,10 +41,12 @@ fn best_version(edit graph: Graph, root: Id) -> Id {
   var best = List<Id>()
   for position in 0..=Int(root) {
     original = Id.at(graph.entries, position)
+    count = graph.entries.size
     rebuilt = graph.add(graph.node(original).with_operands(operand => best[Int(operand)]))
 
     // The original is kept in play, since improving an operand can hide a pattern that includes it.
-    best.push(explore(edit graph, original, rebuilt))
+    winner = explore(edit graph, original, rebuilt)
+    best.push(graph.prune(count, winner))
   }
 
   best[Int(root)]
