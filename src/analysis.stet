@@ -4,7 +4,7 @@ import ./blame { Blame }
 import ./estimate { Hazard }
 import ./formula { Formula }
 import ./graph { Graph }
-import ./inputs { Input }
+import ./inputs { Input, make_sense }
 import ./precision { Precision }
 import ./range { Range }
 
@@ -28,6 +28,8 @@ pub Warning is Shown {
 }
 
 pub fn analyze(formula: Formula, inputs: [Input], precision: Precision) -> Analysis {
+  claim if succeeds { make_sense(inputs) and blame.is_ranked(result.blame) }
+
   (graph, root) = Graph.of(formula, inputs, precision)
   estimate = graph.estimate(root)
   Analysis {

@@ -12,9 +12,14 @@ pub data Blame { part: Formula, share: F64 }
 // How much of the root's bound passes through each node's bound of each Measure.
 type Shares = SideTable<Id, [F64; 2]>
 
+pub spec fn is_ranked(blame: [Blame]) -> Bool {
+  (every culprit in blame { 0.0 < culprit.share <= 1.0 })
+    and every i in 1..blame.size { blame[i - 1].share >= blame[i].share }
+}
+
 // Lists the roundings that have a share of the root's bound, with the largest first.
 pub fn rank(graph: Graph, root: Id) -> List<Blame> {
-  claim every i in 1..result.size { not result[i - 1].share < result[i].share }
+  claim is_ranked(result)
 
   // Each node's share is passed down to its operands, which come before it in the graph.
   var shares = Shares.filled(graph.entries, [0.0, 0.0]), blame = List<Blame>()

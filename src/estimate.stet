@@ -57,6 +57,10 @@ pub fn Estimate.negated(self) -> Estimate {
 }
 
 pub fn Estimate.sqrt(self, precision: Precision) -> Estimate {
+  claim if result is :bounded(_) {
+    self is :bounded(x) and x.exact.low >= 0.0 and x.computed.low >= 0.0
+  }
+
   operand = @exact() else return :unbounded(none, none)
   exact = operand.sqrt() else return :unbounded(none, :negative_root)
   :bounded(x) = self else return :unbounded(exact, none)
@@ -148,6 +152,10 @@ fn Estimate.times(
 }
 
 fn Estimate.over(self, right: Estimate, precision: Precision) -> Estimate {
+  claim if result is :bounded(_) {
+    right is :bounded(y) and not y.exact.has(0.0) and not y.computed.has(0.0)
+  }
+
   ys = right.exact() else return :unbounded(none, none)
   if ys.has(0.0) { return :unbounded(none, :zero_divisor) }
   quotients = @exact()?.over(ys)

@@ -38,6 +38,8 @@ pub type Graph {
 
 // Returns the graph of a formula, and its root.
 pub fn Graph.of(formula: Formula, given: [Input], precision: Precision) -> (Graph, Id) {
+  claim if succeeds { inputs.make_sense(given) }
+
   var graph = Graph { precision, inputs: inputs.by_name(given, precision) }
   var operands = List<Id>()
   for part in formula.parts() {
@@ -99,7 +101,8 @@ pub fn Graph.prune(edit self, count: Size, kept: Id) -> Id {
   @restore(kept, count, removed)
 }
 
-// This only recurses through removed nodes, which a search builds a few levels at a time.
+// allow(may-not-terminate): operands come before their node, and this only descends through removed
+// nodes, which a search builds a few levels at a time.
 fn Graph.restore(edit self, id: Id, count: Size, removed: [Node]) -> Id {
   if Int(id) < count { return id }
   node = removed[Int(id) - count].with_operands(operand => @restore(operand, count, removed))

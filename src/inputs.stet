@@ -25,9 +25,25 @@ pub Refusal is Shown {
   }
 }
 
+// Every range has finite ends in order, and no name has two.
+pub spec fn make_sense(inputs: [Input]) -> Bool {
+  every i, input in inputs {
+    -F64.infinity() < input.low <= input.high < F64.infinity()
+      and every j in 0..i { inputs[j].name != input.name }
+  }
+}
+
 pub fn by_name(inputs: [Input], precision: Precision) -> Map<Text, Input> {
+  claim if succeeds { make_sense(inputs) }
+  claim if make_sense(inputs) and inputs.all(input => not input.is_exact) { succeeds }
+
   var named = Map<Text, Input>()
-  for input in inputs {
+  for at, input in inputs {
+    invariant make_sense(inputs[..at])
+    invariant every name: Text {
+      named.has(name) == any j in 0..at { inputs[j].name == name }
+    }
+
     if not (input.low.is_finite() and input.high.is_finite() and input.low <= input.high) {
       fail Refusal.invalid_range(input.name)
     }
