@@ -12,3 +12,14 @@
 4. A rewrite's bound is strictly smaller than my formula's.
 5. The blame accounts for the whole bound, with the largest share first.
 6. A range or a constant that makes no sense is refused, and never gets a bound.
+
+## Other rules
+- A part that occurs several times gets one warning, and one entry in the blame for all its occurrences. Equal shares are listed in the order of calculation.
+- There's no blame when the bound is zero or infinite.
+- A warning names the operation where the trouble starts. Operations above it may have trouble of their own that only shows once that's mended.
+- A true value or an error bound that may pass the largest F64 is reported as overflow.
+- A formula that's undefined for some inputs is never rewritten into one that's defined there, so `x / x` stays as it is if x may be zero. One that only overflows, or only divides by zero through rounding, can be rewritten.
+- Constants are merged only if the result is exactly an F64.
+- A rewrite has at most four times as many nodes as the original. In a long sum or product, terms are only paired within about eight places of each other.
+- A range for a name that the formula doesn't use is checked, and otherwise ignored.
+- An input's name is any text, but only one made of ASCII letters, digits and `_`, not starting with a digit, reads back through `parse`.

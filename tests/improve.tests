@@ -1,5 +1,5 @@
 import random
-import roundoff { Input, Precision, analyze, improve, parse }
+import roundoff { Input, Precision, Range, analyze, improve, parse }
 import ./cases { float, pick, random_formula, random_inputs, random_point, real }
 import ./model { are_equal_at }
 
@@ -110,4 +110,20 @@ test "a rewrite has the same true value, and a strictly smaller bound" (seed: u3
   }
 
   expect rewrites > 0
+}
+
+test "a long sum is improved" {
+  inputs = List.filled_by(200, i => real("x{i}", 1, 2))
+  formula = parse(inputs.map(input => input.name).join(" + "))
+  rewrite = improve(formula, inputs, :single) else panic("no rewrite")
+  expect rewrite.analysis.error_bound < analyze(formula, inputs, :single).error_bound / 4.0
+  expect rewrite.analysis.range == Range { low: 200, high: 400 }
+}
+
+test "nested rewrites don't blow a formula up" {
+  // Multiplying out each level would help, and would double the size.
+  formula = parse("y" + " * (1 + x)".repeat(24))
+  inputs = [float("x", 1e-9, 1e-8), float("y", 1, 1.9)]
+  rewrite = improve(formula, inputs, :single) else panic("no rewrite")
+  expect rewrite.formula.parts().size <= 4 * formula.parts().size
 }
