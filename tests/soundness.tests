@@ -1,7 +1,7 @@
 import half
 import random
-import roundoff { Analysis, Formula, Input, Precision, analyze, parse }
-import ../src/exact { exactly }
+import roundoff { Analysis, Formula, Input, Precision, analyze, improve, parse }
+import ../src/exact { awkward_float, exactly }
 import ./cases { pick, random_formula, random_inputs, random_point }
 import ./model { Sample, computed_value, true_value }
 
@@ -50,6 +50,34 @@ test "the true error never exceeds the bound, and trouble always has a warning" 
   }
 
   expect bounded >= 10  // Warning about everything wouldn't do.
+}
+
+test "the promises hold at the limits of an F64, for a formula and its rewrite" (seed: u32) {
+  var rng = random.new(seed)
+  limits = [0.0, 5e-324, -5e-324, F64.max_value(), -F64.max_value()]
+  for _ in 0..30 {
+    precision = if rng.chance(0.7) { Precision.double } else { pick(edit rng, Precision.all) }
+    formula = random_formula(edit rng, rng.between(1, 5))
+    inputs = ["x", "y", "z"].map(name => {
+      a = awkward_float(edit rng)
+      b = pick(edit rng, [a, a.nextafter(0.0), awkward_float(edit rng), pick(edit rng, limits)])
+      Input { name, low: min(a, b), high: max(a, b) }
+    })
+
+    analysis = analyze(formula, inputs, precision)
+    rewrite = improve(formula, inputs, precision)
+    for _ in 0..4 {
+      point = Map.of(inputs, input => {
+        end = pick(edit rng, [input.low, input.high])
+        (input.name, Sample { exact: exactly(end), nearest: end })
+      })
+
+      expect broken_promise(analysis, formula, point, precision) is none
+      if rewrite is some(better) {
+        expect broken_promise(better.analysis, better.formula, point, precision) is none
+      }
+    }
+  }
 }
 
 // Returns the worst error at any half-precision float from `low` to `high`, over the bound.
