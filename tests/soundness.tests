@@ -108,4 +108,7 @@ test "the bound holds at every float of a range, and is close to the worst error
   expect worst_share_of_bound("x / 8 * 1000", 0, 1e-5) > 0.75
   expect worst_share_of_bound("1 / (x * 3)", 0.01, 2) > 0.4
   expect worst_share_of_bound("sqrt(x * x)", 0, 1e-3) > 0.9  // Here the square underflows.
+
+  // Rounding takes a third off this divisor, so the second-order terms matter.
+  expect worst_share_of_bound("1 / (x + 1024 - 1024)", 1.49, 1.4995) > 0.9
 }
