@@ -1,5 +1,7 @@
+import random
 import roundoff { Analysis, Formula, Input, Precision, Range, analyze, parse }
-import ./cases { float, real }
+import ./cases { float, pick, real }
+import ./model { float_at_least }
 
 fn of_x(text: Str, x: Input, precision: Precision = :single) -> Analysis {
   analyze(parse(text), [x], precision)
@@ -71,6 +73,20 @@ test "an exact input needs a float in its range" {
   expect of_x("x", float("x", 1e5, 1e6), :half) fails :no_exact_value("x")
   expect of_x("x", float("x", -1e6, -1e5), :half) fails :no_exact_value("x")
   expect of_x("x", float("x", 1024.1, 1025), :half).error_bound == 0.0
+}
+
+test "an exact input is refused only if its range has no float" (seed: u32) {
+  var rng = random.new(seed)
+  for _ in 0..100 {
+    precision = pick(edit rng, Precision.all)
+    top = precision.max_exponent
+    low = (rng.float() * 2.0 - 1.0).ldexp(rng.between(-top - precision.bits, top))
+    first = float_at_least(low, precision)
+    expect of_x("x", float("x", low, first), precision).error_bound == 0.0
+    if first > low {
+      expect of_x("x", float("x", low, first.nextafter(low)), precision) fails :no_exact_value("x")
+    }
+  }
 }
 
 test "a long sum doesn't run out of stack" {

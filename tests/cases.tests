@@ -3,7 +3,7 @@
 import random { Rng }
 import roundoff { Formula, Input, Operator, Precision }
 import ../src/exact { exactly }
-import ./model { Sample, narrowed }
+import ./model { Sample, float_at_least, float_at_most, narrowed }
 
 const names: List<Text> = ["x", "y", "z"]
 const constants: List<F64> = [0.0, 1.0, 1.0, -1.0, 2.0, 4.0, 0.5, 0.25, 3.0, 9.0, 0.1, 1000.0]
@@ -58,7 +58,13 @@ fn random_input(edit rng: Rng, name: Str, exponent: Int, precision: Precision) -
 
   sign = if rng.chance(0.8) { 1.0 } else { -1.0 }
   is_exact = rng.chance(0.5)
-  ends = [start, end].map(x => sign * if is_exact { narrowed(x, precision) } else { x }).sorted()
+  ends = [sign * start, sign * end].sorted()
+
+  // An exact input's ends needn't be floats, as long as there's one between them.
+  if is_exact and (rng.chance(0.5) or float_at_least(ends[0], precision) > ends[1]) {
+    return float(name, narrowed(ends[0], precision), narrowed(ends[1], precision))
+  }
+
   Input { name, low: ends[0], high: ends[1], is_exact }
 }
 
@@ -76,8 +82,13 @@ fn random_sample(edit rng: Rng, input: Input, precision: Precision) -> Sample {
     else => input.low + width * rng.float()
   }
 
-  anywhere = drawn.clamp(input.low, input.high)
-  nearest = if input.is_exact { narrowed(anywhere, precision) } else { anywhere }
+  nearest = if input.is_exact {
+    narrowed(drawn, precision)
+      .clamp(float_at_least(input.low, precision), float_at_most(input.high, precision))
+  } else {
+    drawn.clamp(input.low, input.high)
+  }
+
   if input.is_exact or precision is not :double or nearest == input.high {
     return Sample { exact: exactly(nearest), nearest }
   }

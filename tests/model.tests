@@ -79,6 +79,24 @@ pub fn narrowed(value: F64, precision: Precision) -> F64 {
   }
 }
 
+// Returns the least float that's at least `value`, which mustn't overflow.
+pub fn float_at_least(value: F64, precision: Precision) -> F64 {
+  nearest = narrowed(value, precision)
+  var reach = value - nearest
+  if reach <= 0.0 { return nearest }
+  while narrowed(nearest + reach, precision) == nearest { reach *= 2.0 }
+
+  narrowed(nearest + reach, precision)
+}
+
+pub fn float_at_most(value: F64, precision: Precision) -> F64 { -float_at_least(-value, precision) }
+
+test "the model finds the floats on each side of a number" {
+  expect float_at_most(1024.001, :half) == 1024.0 and float_at_least(1024.001, :half) == 1025.0
+  expect float_at_least(-2048.5, :half) == -2048.0 and float_at_least(-2047.9, :half) == -2047.0
+  expect float_at_least(1e-300, :half) == F64(1.0).ldexp(-24)
+}
+
 test "the model sees that roots cancel" {
   formula = parse("sqrt(sqrt(sqrt(3)) * sqrt(sqrt(3)) - sqrt(3))")
   expect are_equal_at(formula, :number(0.0), Map())

@@ -109,6 +109,10 @@ test "the bound holds at every float of a range, and is close to the worst error
   expect worst_share_of_bound("1 / (x * 3)", 0.01, 2) > 0.4
   expect worst_share_of_bound("sqrt(x * x)", 0, 1e-3) > 0.9  // Here the square underflows.
 
+  // These ends aren't floats. In the second, each is nearest to a float outside the range.
+  expect worst_share_of_bound("(1 - x) / (x * 3)", 0.1, 0.7) > 0.4
+  expect worst_share_of_bound("1 / (x - 1023)", 1024.4, 1029.6) > 0.25
+
   // Rounding takes a third off this divisor, so the second-order terms matter.
   expect worst_share_of_bound("1 / (x + 1024 - 1024)", 1.49, 1.4995) > 0.9
 }
