@@ -5,7 +5,7 @@ import roundoff { Formula, Input, Operator, Precision }
 import ../src/exact { exactly }
 import ./model { Sample, float_at_least, float_at_most, narrowed }
 
-const names: List<Text> = ["x", "y", "z"]
+pub const names: List<Text> = ["x", "y", "z", "u", "v", "w"]
 const constants: List<F64> = [0.0, 1.0, 1.0, -1.0, 2.0, 4.0, 0.5, 0.25, 3.0, 9.0, 0.1, 1000.0]
 
 pub fn real(name: Str, low: F64, high: F64) -> Input { Input { name, low, high } }
@@ -13,10 +13,25 @@ pub fn float(name: Str, low: F64, high: F64) -> Input { Input { name, low, high,
 
 pub fn pick<T: Copy>(edit rng: Rng, items: [T]) -> T { rng.choice(items) else panic("no items") }
 
+// Most are short, so that they can be merged exactly. The rest mustn't be.
+fn random_constant(edit rng: Rng) -> Formula {
+  :number(match rng.below(10) {
+    0 => (rng.float() - 0.5).ldexp(rng.between(-8, 8))
+    1 => F64(1.0).ldexp(rng.between(-60, 60))
+    else => pick(edit rng, constants)
+  })
+}
+
+fn random_leaves(edit rng: Rng) -> List<Formula> {
+  var leaves = names[..rng.between(1, names.size)].map(name => Formula.input(name))
+  for _ in 0..rng.between(1, 3) { leaves.push(random_constant(edit rng)) }
+
+  leaves
+}
+
 // Later operations reuse earlier ones, so that a formula often has equal parts.
 pub fn random_formula(edit rng: Rng, operations: Int) -> Formula {
-  var parts = names.map(name => Formula.input(name))
-  parts.push(:number(pick(edit rng, constants)))
+  var parts = random_leaves(edit rng)
   var latest = pick(edit rng, parts)
   for _ in 0..operations {
     other = pick(edit rng, parts)
@@ -32,6 +47,36 @@ pub fn random_formula(edit rng: Rng, operations: Int) -> Formula {
   }
 
   latest
+}
+
+// Returns a sum or a product of this many links, in any grouping. Links repeat, so they can cancel.
+pub fn random_chain(edit rng: Rng, length: Int) -> Formula {
+  var links = random_leaves(edit rng)
+  for _ in 0..2 { links.push(random_formula(edit rng, 1)) }
+
+  operators: [Operator; 2] = if rng.chance(0.5) { [:add, :subtract] } else { [:multiply, :divide] }
+  grouping_of(edit rng, links, operators, length)
+}
+
+fn grouping_of(edit rng: Rng, links: [Formula], operators: [Operator], length: Int) -> Formula {
+  whole = if length == 1 {
+    pick(edit rng, links)
+  } else {
+    right_length = if rng.chance(0.7) { 1 } else { rng.between(1, length - 1) }
+    left = grouping_of(edit rng, links, operators, length - right_length)
+    right = grouping_of(edit rng, links, operators, right_length)
+    left.combine(pick(edit rng, operators), right)
+  }
+
+  if rng.chance(0.1) { whole.negated() } else { whole }
+}
+
+// These are positive and close to 1, so that a long product is usually defined.
+pub fn tame_inputs(edit rng: Rng) -> List<Input> {
+  names.map(name => {
+    low = (1.0 + rng.float()).ldexp(rng.between(-3, 3))
+    Input { name, low, high: low * (1.5 + rng.float()), is_exact: rng.chance(0.5) }
+  })
 }
 
 pub fn random_inputs(edit rng: Rng, precision: Precision) -> List<Input> {

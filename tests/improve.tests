@@ -1,6 +1,8 @@
 import random
-import roundoff { Input, Precision, Range, analyze, improve, parse }
-import ./cases { float, pick, random_formula, random_inputs, random_point, real }
+import roundoff { Formula, Input, Precision, Range, analyze, improve, parse }
+import ./cases {
+  float, pick, random_chain, random_formula, random_inputs, random_point, real, tame_inputs,
+}
 import ./model { are_equal_at }
 
 fn best(text: Str, inputs: [Input], precision: Precision = :single) -> Text {
@@ -91,25 +93,51 @@ test "senseless ranges are refused here too" {
   expect best("x", [real("x", 2, 1)]) fails :invalid_range("x")
 }
 
+// Expects what's promised of the formula's rewrite. Returns false if there's none.
+fn has_sound_rewrite(
+  edit rng: random.Rng,
+  formula: Formula,
+  inputs: [Input],
+  precision: Precision,
+) -> Bool {
+  rewrite = improve(formula, inputs, precision) else return false
+  expect rewrite.analysis.error_bound < analyze(formula, inputs, precision).error_bound
+  expect rewrite.analysis == analyze(rewrite.formula, inputs, precision)
+  expect rewrite.formula.parts().size <= 4 * formula.parts().size
+  for _ in 0..4 {
+    point = random_point(edit rng, inputs, precision)
+    if not are_equal_at(formula, rewrite.formula, point) {
+      panic("{formula} isn't {rewrite.formula} in {precision.name}, for {inputs}")
+    }
+  }
+
+  true
+}
+
 test "a rewrite has the same true value, and a strictly smaller bound" (seed: u32) {
   var rng = random.new(seed), rewrites = 0
   for _ in 0..60 {
     precision = pick(edit rng, Precision.all)
-    formula = random_formula(edit rng, rng.between(2, 7))
+    formula = random_formula(edit rng, rng.between(2, if rng.chance(0.8) { 7 } else { 12 }))
     inputs = random_inputs(edit rng, precision)
-    rewrite = improve(formula, inputs, precision) else continue
-    rewrites += 1
-    expect rewrite.analysis.error_bound < analyze(formula, inputs, precision).error_bound
-    expect rewrite.analysis == analyze(rewrite.formula, inputs, precision)
-    for _ in 0..4 {
-      point = random_point(edit rng, inputs, precision)
-      if not are_equal_at(formula, rewrite.formula, point) {
-        panic("{formula} isn't {rewrite.formula} in {precision.name}, for {inputs}")
-      }
-    }
+    if has_sound_rewrite(edit rng, formula, inputs, precision) { rewrites += 1 }
   }
 
   expect rewrites > 0
+}
+
+// A rewrite opens seven operations of a chain, so each of these keeps a part whole.
+test "a long sum or product is rewritten to the same true value" (seed: u32) {
+  var rng = random.new(seed), rewrites = 0
+  for _ in 0..100 {
+    if rewrites == 3 { break }
+    precision = pick(edit rng, Precision.all)
+    formula = random_chain(edit rng, rng.between(9, 24))
+    inputs = tame_inputs(edit rng)
+    if has_sound_rewrite(edit rng, formula, inputs, precision) { rewrites += 1 }
+  }
+
+  expect rewrites == 3
 }
 
 test "a long sum is improved" {
@@ -118,6 +146,9 @@ test "a long sum is improved" {
   rewrite = improve(formula, inputs, :single) else panic("no rewrite")
   expect rewrite.analysis.error_bound < analyze(formula, inputs, :single).error_bound / 4.0
   expect rewrite.analysis.range == Range { low: 200, high: 400 }
+
+  var rng = random.new(1)
+  expect are_equal_at(formula, rewrite.formula, random_point(edit rng, inputs, :single))
 }
 
 test "nested rewrites don't blow a formula up" {
@@ -126,4 +157,7 @@ test "nested rewrites don't blow a formula up" {
   inputs = [float("x", 1e-9, 1e-8), float("y", 1, 1.9)]
   rewrite = improve(formula, inputs, :single) else panic("no rewrite")
   expect rewrite.formula.parts().size <= 4 * formula.parts().size
+
+  var rng = random.new(1)
+  expect are_equal_at(formula, rewrite.formula, random_point(edit rng, inputs, :single))
 }

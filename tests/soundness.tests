@@ -2,7 +2,9 @@ import half
 import random
 import roundoff { Analysis, Formula, Input, Precision, analyze, improve, parse }
 import ../src/exact { awkward_float, exactly }
-import ./cases { pick, random_formula, random_inputs, random_point }
+import ./cases {
+  names, pick, random_chain, random_formula, random_inputs, random_point, tame_inputs,
+}
 import ./model { Sample, computed_value, true_value }
 
 // Says which promise the analysis breaks at this point, if any.
@@ -52,13 +54,25 @@ test "the true error never exceeds the bound, and trouble always has a warning" 
   expect bounded >= 10  // Warning about everything wouldn't do.
 }
 
+test "the promises hold for a long sum or product" (seed: u32) {
+  var rng = random.new(seed)
+  for _ in 0..10 {
+    precision = pick(edit rng, Precision.all)
+    formula = random_chain(edit rng, rng.between(9, 30))
+    inputs = tame_inputs(edit rng)
+    analysis = analyze(formula, inputs, precision)
+    point = random_point(edit rng, inputs, precision)
+    expect broken_promise(analysis, formula, point, precision) is none
+  }
+}
+
 test "the promises hold at the limits of an F64, for a formula and its rewrite" (seed: u32) {
   var rng = random.new(seed)
   limits = [0.0, 5e-324, -5e-324, F64.max_value(), -F64.max_value()]
   for _ in 0..30 {
     precision = if rng.chance(0.7) { Precision.double } else { pick(edit rng, Precision.all) }
     formula = random_formula(edit rng, rng.between(1, 5))
-    inputs = ["x", "y", "z"].map(name => {
+    inputs = names.map(name => {
       a = awkward_float(edit rng)
       b = pick(edit rng, [a, a.nextafter(0.0), awkward_float(edit rng), pick(edit rng, limits)])
       Input { name, low: min(a, b), high: max(a, b) }
