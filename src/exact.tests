@@ -59,6 +59,22 @@ pub fn Fraction.is_at_most(self, limit: F64) -> Bool {
 
 pub fn Fraction.is_at_least(self, limit: F64) -> Bool { @negated().is_at_most(-limit) }
 
+// Returns the least F64 that's at least this.
+pub fn Fraction.float_above(self) -> F64 {
+  nearest = @numerator.divide_to_float(@denominator) else panic("the denominator is positive")
+  if @is_at_most(nearest) { nearest } else { nearest.nextafter(F64.infinity()) }
+}
+
+pub fn Fraction.float_below(self) -> F64 { -@negated().float_above() }
+
+// Returns a positive F64 that's below 1. Half are short, so that arithmetic on them is often exact,
+// and then no slack hides a step that rounds the wrong way.
+pub fn short_or_long(edit rng: random.Rng) -> F64 {
+  bits = if rng.chance(0.5) { 53 } else { rng.between(1, 4) }
+  F64(rng.between(1, (1 << bits) - 1))
+    .ldexp(-bits - if rng.chance(0.7) { 0 } else { rng.below(70) })
+}
+
 // Returns a finite F64 that's often short, or close to overflow or underflow.
 pub fn awkward_float(edit rng: random.Rng) -> F64 {
   bits = if rng.chance(0.5) { 53 } else { rng.between(1, 6) }
