@@ -1,3 +1,8 @@
+import random { Rng }
+import ../tests/cases { pick }
+import ../tests/model { narrowed }
+import ./exact { Fraction, exactly, short_or_long }
+
 // From 1024 to 2048, the numbers of half precision are the integers.
 
 fn floats(low: F64, high: F64) -> Estimate { Estimate.of_leaf(Range { low, high }, true, :half) }
@@ -39,4 +44,80 @@ test "a hazard belongs to the node where it arises" {
   // This divisor is never zero, but it can round to zero.
   quotient = floats(1, 1).combine(:divide, reals(1e-9, 1), :half)
   expect quotient is :unbounded(some(_), some(:zero_divisor))
+}
+
+// A true value, a program's float for it, and bounds that hold the two with little or no slack. A
+// whole formula seldom has such operands, so its slack hides a step that's a little too small.
+data Operand { truth: Fraction, float: F64, bounds: Bounds }
+
+fn tight_operand(edit rng: Rng, precision: Precision) -> Operand {
+  scale = if rng.chance(0.8) { 2 } else { rng.below(precision.bits) - precision.max_exponent }
+  size = narrowed(short_or_long(edit rng).ldexp(scale), precision)
+  float = if rng.chance(0.3) { narrowed(size * size, precision) } else { size }
+  error = if rng.chance(0.4) { 0.0 } else { short_or_long(edit rng).ldexp(scale - rng.below(4)) }
+  sum = exactly(float).plus(exactly(if rng.chance(0.5) { error } else { -error }))
+  truth = if rng.chance(0.5) { sum } else { exactly(sum.float_above()) }
+
+  // A range of one float has its rounding worked out exactly, and a wider one doesn't.
+  other = if rng.chance(0.7) { float } else { narrowed(float * rng.float() * 2.0, precision) }
+  distance = truth.minus(exactly(float)).abs()
+  bounds = Bounds {
+    exact: Range { low: truth.float_below(), high: truth.float_above() },
+    computed: Range { low: min(float, other), high: max(float, other) },
+    error: Error.inherited(:absolute, distance.float_above()),
+    relative: tight_relative(edit rng, truth, distance),
+  }
+
+  if rng.chance(0.7) { return Operand { truth, float, bounds } }
+  Operand { truth: truth.negated(), float: -float, bounds: bounds.negated() }
+}
+
+// Puts all of the distance in the ratio, or all of it in the floor, or gives no bound.
+fn tight_relative(edit rng: Rng, truth: Fraction, distance: Fraction) -> Relative? {
+  if rng.chance(0.3) { return none }
+  if rng.chance(0.3) {
+    return Relative.new(Error.inherited(:relative), distance.float_above())
+  }
+
+  if distance.minus(truth.abs()).is_at_least(0.0) { return none }
+  Relative.new(Error.inherited(:relative, (try distance.over(truth.abs())).float_above()))
+}
+
+// Expects of a result all that the next step will take for granted.
+fn expect_held(estimate: Estimate, truth: Fraction?, unrounded: F64, precision: Precision) {
+  :bounded(bounds) = estimate else return
+  float = narrowed(unrounded, precision)
+  value = truth else panic("an undefined value has bounds")
+  expect value.is_at_least(bounds.exact.low) and value.is_at_most(bounds.exact.high)
+  expect bounds.computed.low <= float <= bounds.computed.high
+
+  distance = exactly(float).minus(value).abs()
+  expect distance.is_at_most(bounds.error.total)
+  if bounds.relative is some(relative) {
+    expect distance.minus(value.abs().times(exactly(relative.ratio.total)))
+      .is_at_most(relative.floor)
+  }
+}
+
+test "if the operands' bounds hold, so do the result's, to the last bit" (seed: u32) {
+  var rng = random.new(seed)
+  for _ in 0..100 {
+    precision = if rng.chance(0.6) { Precision.double } else { pick(edit rng, Precision.all) }
+    x = tight_operand(edit rng, precision)
+    y = tight_operand(edit rng, precision)
+    (left, right) = (Estimate.bounded(x.bounds), Estimate.bounded(y.bounds))
+    for operator in Operator.all {
+      (truth, float) = match operator {
+        :add => (some(x.truth.plus(y.truth)), x.float + y.float)
+        :subtract => (some(x.truth.minus(y.truth)), x.float - y.float)
+        :multiply => (some(x.truth.times(y.truth)), x.float * y.float)
+        :divide => (x.truth.over(y.truth), x.float / y.float)
+      }
+
+      expect_held(left.combine(operator, right, precision), truth, float, precision)
+    }
+
+    expect_held(left.squared(precision), x.truth.times(x.truth), x.float * x.float, precision)
+    expect_held(left.sqrt(precision), x.truth.sqrt(), x.float.sqrt(), precision)
+  }
 }

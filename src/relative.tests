@@ -41,7 +41,7 @@ fn worst_for(edit rng: Rng, truth: F64) -> Operand {
 }
 
 // What the type means. A rule that gives no bound promises nothing.
-pub fn covers(bound: Relative?, truth: Fraction, computed: Fraction) -> Bool {
+fn covers(bound: Relative?, truth: Fraction, computed: Fraction) -> Bool {
   relative = bound else return true
   scaled = truth.abs().times(exactly(relative.ratio.total))
   computed.minus(truth).abs().minus(scaled).is_at_most(relative.floor)
