@@ -93,7 +93,8 @@ test "a root's bound covers its worst operand, to the last bit" (seed: u32) {
 test "a rounded bound covers the worst rounding, to the last bit" (seed: u32) {
   var rng = random.new(seed)
   for _ in 0..100 {
-    x = worst_operand(edit rng)
+    // At zero the ratio covers nothing, so the floor has to cover an underflow by itself.
+    x = if rng.chance(0.3) { worst_for(edit rng, 0.0) } else { worst_operand(edit rng) }
     precision = Precision.all[rng.below(Precision.all.size)]
     unit = F64(1.0).ldexp(-precision.bits)
     own = short_or_long(edit rng) * if rng.chance(0.5) { unit } else { 1.0 }
