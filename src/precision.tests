@@ -18,6 +18,19 @@ test "rounding agrees with the machine's formats, and stays within its error" (s
   }
 }
 
+test "the last bit of an F64 settles what's almost a tie" (seed: u32) {
+  var rng = random.new(seed)
+  for _ in 0..100 {
+    toward = if rng.chance(0.5) { F64.infinity() } else { -F64.infinity() }
+    single = F64(rng.between(-(1 << 25), 1 << 25)).ldexp(rng.between(-160, 104))
+    bfloat16 = F64(rng.between(-(1 << 9), 1 << 9)).ldexp(rng.between(-140, 120))
+    narrow = F64(rng.between(-(1 << 12), 1 << 12)).ldexp(rng.between(-30, 5))
+    expect_rounding(:single, single.nextafter(toward), x => F64(F32(x)))
+    expect_rounding(:bfloat16, bfloat16.nextafter(toward), x => F64(BF16.from_f64(x).to_f32()))
+    expect_rounding(:half, narrow.nextafter(toward), x => F64(F16.from_f64(x).to_f32()))
+  }
+}
+
 fn expect_rounding(precision: Precision, value: F64, reference: fn(F64) -> F64) {
   rounded = reference(value)
   expect precision.round(value) == rounded
