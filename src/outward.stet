@@ -11,6 +11,11 @@ pub spec fn is_at_or_above(result: F64, nearest: F64) -> Bool {
   nearest.is_nan() or nearest <= result <= nearest.nextafter(F64.infinity())
 }
 
+// The hardware's product, except that zero times an infinity is zero.
+pub spec fn product(a: F64, b: F64) -> F64 {
+  if a == 0.0 or b == 0.0 { 0.0 } else { a * b }
+}
+
 pub fn sum_up(a: F64, b: F64) -> F64 {
   claim is_at_or_above(result, a + b)
 
@@ -18,7 +23,7 @@ pub fn sum_up(a: F64, b: F64) -> F64 {
 }
 
 pub fn product_up(a: F64, b: F64) -> F64 {
-  claim is_at_or_above(result, a * b)
+  claim is_at_or_above(result, product(a, b))
 
   if a == 0.0 or b == 0.0 { return 0.0 }
   nearest = a * b
@@ -59,7 +64,7 @@ pub fn sum_down(a: F64, b: F64) -> F64 {
 }
 
 pub fn product_down(a: F64, b: F64) -> F64 {
-  claim is_at_or_above(-result, -(a * b))
+  claim is_at_or_above(-result, -product(a, b))
 
   -product_up(-a, b)
 }

@@ -3,7 +3,7 @@ import ./exact { Fraction, awkward_float, exactly }
 
 fn span(low: F64, high: F64) -> Range { Range { low, high } }
 
-fn Range.holds(self, value: Fraction) -> Bool {
+fn Range.encloses(self, value: Fraction) -> Bool {
   value.is_at_least(@low) and value.is_at_most(@high)
 }
 
@@ -20,11 +20,11 @@ test "a result holds the exact answer for any operands in their ranges" (seed: u
   for _ in 0..100 {
     (x, xs) = draw(edit rng)
     (y, ys) = draw(edit rng)
-    expect xs.plus(ys).holds(x.plus(y))
-    expect xs.times(ys).holds(x.times(y))
-    expect xs.squared().holds(x.times(x))
-    if xs.over(ys) is some(quotients) { expect x.over(y) is some(q) and quotients.holds(q) }
-    if xs.sqrt() is some(roots) { expect x.sqrt() is some(root) and roots.holds(root) }
+    expect xs.plus(ys).encloses(x.plus(y))
+    expect xs.times(ys).encloses(x.times(y))
+    expect xs.squared().encloses(x.times(x))
+    if xs.over(ys) is some(quotients) { expect x.over(y) is some(q) and quotients.encloses(q) }
+    if xs.sqrt() is some(roots) { expect x.sqrt() is some(root) and roots.encloses(root) }
   }
 }
 
