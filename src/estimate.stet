@@ -6,7 +6,7 @@
 import ./error { Error }
 import ./formula { Operator }
 import ./outward { product_up, quotient_up, root_down, root_up, sum_down }
-import ./precision { Precision }
+import ./precision { Precision, rounding_keeps_order }
 import ./range { Range }
 import ./relative { Relative }
 
@@ -28,6 +28,19 @@ pub data Bounds { exact: Range, computed: Range, error: Error, relative: Relativ
 // How much of an operation's result can be lost when it's rounded.
 type Loss = nothing | only_underflow | last_bits
 
+// A node has a finite bound only if its operands do. If they do and it doesn't, it has a hazard.
+pub spec fn Estimate.is_explained(self, are_operands_bounded: Bool) -> Bool {
+  match self {
+    :bounded(bounds) => are_operands_bounded and bounds.error.total.is_finite()
+    :unbounded(_, hazard) => hazard is not none or not are_operands_bounded
+  }
+}
+
+// Whether the node may have this float. A bounded one can't be infinite or NaN.
+pub spec fn Estimate.allows(self, float: F64) -> Bool {
+  if self is :bounded(bounds) { bounds.computed.holds(float) } else { true }
+}
+
 pub fn Estimate.exact(self) -> Range? {
   match self {
     :bounded(bounds) => bounds.exact
@@ -41,6 +54,11 @@ pub fn Estimate.error(self) -> F64 {
 
 // Estimates an input or a constant. Unless it's exact, it's rounded on its way in.
 pub fn Estimate.of_leaf(range: Range, is_exact: Bool, precision: Precision) -> Estimate {
+  claim result.is_explained(true)
+  claim every x: F64 {
+    if range.holds(x) { result.allows(precision.round(x)) }
+  }
+
   unrounded = Bounds {
     exact: range,
     computed: range,
@@ -52,6 +70,14 @@ pub fn Estimate.of_leaf(range: Range, is_exact: Bool, precision: Precision) -> E
 }
 
 pub fn Estimate.negated(self) -> Estimate {
+  claim if self is :unbounded(_, _) or @error().is_finite() {
+    result.is_explained(self is :bounded(_))
+  }
+
+  claim every x: F64 {
+    if @allows(x) { result.allows(-x) }
+  }
+
   :bounded(x) = self else return :unbounded(@exact()?.negated(), none)
   :bounded(x.negated())
 }
@@ -59,6 +85,11 @@ pub fn Estimate.negated(self) -> Estimate {
 pub fn Estimate.sqrt(self, precision: Precision) -> Estimate {
   claim if result is :bounded(_) {
     self is :bounded(x) and x.exact.low >= 0.0 and x.computed.low >= 0.0
+  }
+
+  claim result.is_explained(self is :bounded(_))
+  claim every x: F64 {
+    if @allows(x) { result.allows(precision.round(x.sqrt())) }
   }
 
   operand = @exact() else return :unbounded(none, none)
@@ -89,6 +120,14 @@ pub fn Estimate.combine(
   right: Estimate,
   precision: Precision,
 ) -> Estimate {
+  claim result.is_explained(self is :bounded(_) and right is :bounded(_))
+  claim every x: F64, y: F64 {
+    if @allows(x) and right.allows(y) { result.allows(precision.round(operator.apply(x, y))) }
+  } by {
+    prove identical(x - y, x + -y)
+    cases operator
+  }
+
   match operator {
     :add => @plus(right, precision)
     :subtract => @plus(right.negated(), precision)
@@ -99,10 +138,20 @@ pub fn Estimate.combine(
 
 // Estimates a node times itself, which unlike other products can't be negative.
 pub fn Estimate.squared(self, precision: Precision) -> Estimate {
+  claim result.is_explained(self is :bounded(_))
+  claim every x: F64 {
+    if @allows(x) { result.allows(precision.round(x * x)) }
+  }
+
   @times(self, (range, _) => range.squared(), precision)
 }
 
 fn Estimate.plus(self, right: Estimate, precision: Precision) -> Estimate {
+  claim result.is_explained(self is :bounded(_) and right is :bounded(_))
+  claim every x: F64, y: F64 {
+    if @allows(x) and right.allows(y) { result.allows(precision.round(x + y)) }
+  }
+
   (some(xs), some(ys)) = (@exact(), right.exact()) else return :unbounded(none, none)
   exact = xs.plus(ys)
   (:bounded(x), :bounded(y)) = (self, right) else return :unbounded(exact, none)
@@ -153,7 +202,12 @@ fn Estimate.times(
 
 fn Estimate.over(self, right: Estimate, precision: Precision) -> Estimate {
   claim if result is :bounded(_) {
-    right is :bounded(y) and not y.exact.has(0.0) and not y.computed.has(0.0)
+    right is :bounded(y) and not y.exact.holds(0.0) and not y.computed.holds(0.0)
+  }
+
+  claim result.is_explained(self is :bounded(_) and right is :bounded(_))
+  claim every x: F64, y: F64 {
+    if @allows(x) and right.allows(y) { result.allows(precision.round(x / y)) }
   }
 
   ys = right.exact() else return :unbounded(none, none)
@@ -206,6 +260,14 @@ fn Bounds.negated(self) -> Bounds {
 
 // Takes the bounds on an operation's result before it's rounded, and adds the rounding.
 fn Bounds.rounded(self, loss: Loss, precision: Precision) -> Estimate {
+  claim result.is_explained(true)
+  claim every x: F64 {
+    if @computed.low <= x <= @computed.high { result.allows(precision.round(x)) }
+  } by {
+    rounding_keeps_order(precision, @computed.low, x)
+    rounding_keeps_order(precision, x, @computed.high)
+  }
+
   // Rounding keeps numbers in order, so the ends of the range round to the ends of the result.
   low = precision.round(@computed.low)
   high = precision.round(@computed.high)

@@ -7,6 +7,16 @@ pub table Operator | symbol: Str | precedence: Int {
   divide           | "/"         | 2
 }
 
+// What the hardware gives for two F64s.
+pub spec fn Operator.apply(self, x: F64, y: F64) -> F64 {
+  match self {
+    :add => x + y
+    :subtract => x - y
+    :multiply => x * y
+    :divide => x / y
+  }
+}
+
 // Operands are shared, so copying any part of a formula takes constant time.
 pub type Formula =
   | number(F64)

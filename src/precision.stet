@@ -13,7 +13,10 @@ pub table Precision | bits: Int | max_exponent: Int {
 
 // Returns the nearest number in the format, or an infinity if that overflows.
 pub fn Precision.round(self, value: F64) -> F64 {
-  if self is :double { return value }
+  claim never panics
+  claim if result.is_finite() { value.is_finite() }
+
+  if self is :double or not value.is_finite() { return value }
   rounded = @round_magnitude(value.abs())
   magnitude = if rounded > @largest() { F64.infinity() } else { rounded }
   if value < 0.0 { -magnitude } else { magnitude }
