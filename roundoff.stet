@@ -36,6 +36,8 @@ pub fn analyze(formula: Formula, inputs: [Input], precision: Precision) -> Analy
     input_ranges.make_sense(inputs) and blame.is_ranked(result.blame)
   }
 
+  claim if succeeds { result.has_bound_or_warning() }
+
   analyses.analyze(formula, inputs, precision)
 }
 

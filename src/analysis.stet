@@ -3,7 +3,7 @@
 import ./blame { Blame }
 import ./estimate { Hazard }
 import ./formula { Formula }
-import ./graph { Graph }
+import ./graph { Graph, has_hazard }
 import ./inputs { Input, make_sense }
 import ./precision { Precision }
 import ./range { Range }
@@ -20,6 +20,11 @@ pub data Analysis {
   warnings: List<Warning>,
 }
 
+// The bound is finite if there's no warning, and infinite if there's one.
+pub spec fn Analysis.has_bound_or_warning(self) -> Bool {
+  if @warnings.is_empty() { @error_bound.is_finite() } else { @error_bound == F64.infinity() }
+}
+
 // The hazard may arise in the last operation of `part`.
 pub data Warning { hazard: Hazard, part: Formula }
 
@@ -29,6 +34,7 @@ pub Warning is Shown {
 
 pub fn analyze(formula: Formula, inputs: [Input], precision: Precision) -> Analysis {
   claim if succeeds { make_sense(inputs) and blame.is_ranked(result.blame) }
+  claim if succeeds { result.has_bound_or_warning() }
 
   (graph, root) = Graph.of(formula, inputs, precision)
   estimate = graph.estimate(root)
@@ -41,6 +47,8 @@ pub fn analyze(formula: Formula, inputs: [Input], precision: Precision) -> Analy
 }
 
 fn warnings_in(graph: Graph) -> List<Warning> {
+  claim result.is_empty() == not has_hazard(graph.entries)
+
   graph.entries.filter_map(entry => {
     :unbounded(_, some(hazard)) = entry.estimate else return none
     Warning { hazard, part: entry.formula.value }

@@ -36,10 +36,28 @@ pub fn Formula.combine(take self, operator: Operator, take other: Formula) -> Fo
   :binary(operator, Frozen.of(self), Frozen.of(other))
 }
 
-// Lists the subtrees from left to right, with each operation after its operands.
+// The subtrees from left to right, with each operation after its operands.
+pub spec fn Formula.subtrees(self) -> [Formula] {
+  match self {
+    :number(_) | :input(_) => [self]
+    :negation(operand) | :square_root(operand) => operand.value.subtrees() + [self]
+    :binary(_, left, right) => left.value.subtrees() + right.value.subtrees() + [self]
+  }
+}
+
+spec fn subtrees_of_all(formulas: [Formula]) -> [Formula] {
+  last = formulas.last() else return []
+  subtrees_of_all(formulas[..formulas.size - 1]) + last.subtrees()
+}
+
+// Lists the subtrees without recursion, since a long sum is a deep tree.
 pub fn Formula.parts(self) -> List<Formula> {
+  claim identical(result, @subtrees())
+
   var parts = List<Formula>(), pending: List<Formula> = [self]
   while pending.pop() is some(part) {
+    invariant identical(subtrees_of_all(pending) + parts.reversed(), @subtrees())
+
     match part {
       :number(_) | :input(_) => {}
       :negation(operand) | :square_root(operand) => pending.push(operand.value)

@@ -1,6 +1,8 @@
 // A formula as a list of nodes, each with its estimate. Equal parts of the formula share one node,
 // since a program gets the same float for each of them.
 
+part proofs/graph
+
 import ./estimate { Estimate }
 import ./formula { Formula, Operator }
 import ./inputs { Input, Refusal }
@@ -35,14 +37,32 @@ pub type Graph {
   pub readonly entries: List<Entry> = [],
   ids: Map<Node, Id> = Map(),
 }
+  claim every node, id in @ids { Int(id) < @entries.size and @entries[id].node == node }
+  claim every at, entry in @entries { entry.follows(@entries[..at]) }
+
+// Whether any node has an overflow, a zero divisor or a negative root of its own.
+pub spec fn has_hazard(entries: [Entry]) -> Bool {
+  any entry in entries { entry.estimate is :unbounded(_, some(_)) }
+}
 
 // Returns the graph of a formula, and its root.
 pub fn Graph.of(formula: Formula, given: [Input], precision: Precision) -> (Graph, Id) {
   claim if succeeds { inputs.make_sense(given) }
+  claim if succeeds and result is (graph, root) {
+    Int(root) < graph.entries.size
+      and identical(graph.entries[root].formula.value, formula)
+      and graph.entries[root].estimate.error().is_finite() == not has_hazard(graph.entries)
+  }
 
   var graph = Graph { precision, inputs: inputs.by_name(given, precision) }
   var operands = List<Id>()
-  for part in formula.parts() {
+  for at, part in formula.parts() {
+    invariant every id in operands { Int(id) < graph.entries.size }
+    invariant identical(formulas_at(graph.entries, operands), stack_after(formula.subtrees()[..at]))
+    invariant if has_hazard(graph.entries) {
+      any id in operands { graph.entries[id].estimate is :unbounded(_, _) }
+    }
+
     node: Node = match part {
       :number(value) if value.is_finite() => :number(value.bits())
       :number(_) => fail Refusal.invalid_number
@@ -59,7 +79,10 @@ pub fn Graph.of(formula: Formula, given: [Input], precision: Precision) -> (Grap
     operands.push(graph.add(node))
   }
 
+  proof subtrees_rebuild(formula, [])
+  prove operands.size == 1
   root = pop(edit operands)
+  proof unbounded_has_hazard(graph.entries, Int(root))
   (graph, root)
 }
 
@@ -79,6 +102,9 @@ pub fn Graph.number(edit self, value: F64) -> Id { @add(:number(value.bits())) }
 
 // Returns a node's id, and adds the node if it's new.
 pub fn Graph.add(edit self, take node: Node) -> Id {
+  claim Int(result) < @entries.size and @entries[result].node == node
+  claim identical(@entries, old @entries) or identical(@entries, old @entries + [@entries[result]])
+
   if @ids.get(node) is some(id) { return id }
   @entries.push(Entry {
     node,

@@ -1,0 +1,71 @@
+// Why a graph stands for its formula, and why its root has a bound unless there's a hazard.
+
+part of graph
+
+// Whether an entry's formula and estimate are made from those of its operands, which come earlier.
+spec fn Entry.follows(self, earlier: [Entry]) -> Bool {
+  match @node {
+    :number(bits) => @is_for(:number(F64.from_bits(bits)), true)
+    :input(name) => @is_for(:input(name), true)
+    :negation(operand) =>
+      earlier.get(Int(operand)) is some(x) and @is_for(:negation(x.formula), x.is_bounded())
+    :square_root(operand) =>
+      earlier.get(Int(operand)) is some(x) and @is_for(:square_root(x.formula), x.is_bounded())
+    :binary(operator, left, right) => earlier.get(Int(left)) is some(x)
+      and earlier.get(Int(right)) is some(y)
+      and @is_for(:binary(operator, x.formula, y.formula), x.is_bounded() and y.is_bounded())
+  }
+}
+
+spec fn Entry.is_for(self, formula: Formula, are_operands_bounded: Bool) -> Bool {
+  identical(@formula.value, formula) and @estimate.is_explained(are_operands_bounded)
+}
+
+spec fn Entry.is_bounded(self) -> Bool { @estimate is :bounded(_) }
+
+proof fn unbounded_has_hazard(entries: [Entry], id: Int) {
+  require 0 <= id < entries.size, every at, entry in entries { entry.follows(entries[..at]) }
+  decreases id
+
+  claim entries[id].is_bounded() or has_hazard(entries)
+
+  prove entries[id].follows(entries[..id])
+
+  if entries[id].node is :negation(operand) | :square_root(operand) {
+    unbounded_has_hazard(entries, Int(operand))
+  }
+
+  if entries[id].node is :binary(_, left, right) {
+    unbounded_has_hazard(entries, Int(left))
+    unbounded_has_hazard(entries, Int(right))
+  }
+}
+
+spec fn formulas_at(entries: [Entry], ids: [Id]) -> [Formula] {
+  ids.map(id => entries.get(Int(id))?.formula.value else :number(0.0))
+}
+
+// What's left on a stack, if each part in turn takes its operands off it and puts itself on.
+spec fn stack_after(parts: [Formula]) -> [Formula] {
+  part = parts.last() else return []
+  stack = stack_after(parts[..parts.size - 1])
+  match (part, stack) {
+    (:negation(_), [.., x]) => stack[..stack.size - 1] + [x.negated()]
+    (:square_root(_), [.., x]) => stack[..stack.size - 1] + [x.sqrt()]
+    (:binary(operator, _, _), [.., x, y]) => stack[..stack.size - 2] + [x.combine(operator, y)]
+    else => stack + [part]
+  }
+}
+
+proof fn subtrees_rebuild(formula: Formula, before: [Formula]) {
+  claim identical(stack_after(before + formula.subtrees()), stack_after(before) + [formula])
+
+  if formula is :negation(operand) | :square_root(operand) {
+    subtrees_rebuild(operand.value, before)
+  }
+
+  if formula is :binary(_, left, right) {
+    subtrees_rebuild(left.value, before)
+    subtrees_rebuild(right.value, before + left.value.subtrees())
+  }
+}
