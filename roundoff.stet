@@ -32,9 +32,8 @@ pub fn parse(text: Str) -> Formula fails ParseError { parser.parse(text) }
 // Bounds the error of working out a formula in this precision, one rounded operation at a time, for
 // any inputs within their ranges.
 pub fn analyze(formula: Formula, inputs: [Input], precision: Precision) -> Analysis fails Refusal {
-  claim if succeeds {
-    input_ranges.make_sense(inputs) and blame.is_ranked(result.blame)
-  }
+  claim succeeds == input_ranges.are_acceptable(formula, inputs, precision)
+  claim if succeeds { blame.is_ranked(result.blame) }
 
   claim if succeeds { result.has_bound_or_warning() }
 
@@ -44,7 +43,7 @@ pub fn analyze(formula: Formula, inputs: [Input], precision: Precision) -> Analy
 // Returns the best version found that's mathematically equal to the formula on these ranges, or
 // none if no version with a strictly smaller bound was found.
 pub fn improve(formula: Formula, inputs: [Input], precision: Precision) -> Rewrite? fails Refusal {
-  claim if succeeds { input_ranges.make_sense(inputs) }
+  claim succeeds == input_ranges.are_acceptable(formula, inputs, precision)
   claim if succeeds and result is some(rewrite) {
     identical(rewrite.analysis, analyze(rewrite.formula, inputs, precision))
       and rewrite.analysis.error_bound < analyze(formula, inputs, precision).error_bound

@@ -4,7 +4,7 @@ import ./blame { Blame }
 import ./estimate { Hazard }
 import ./formula { Formula }
 import ./graph { Graph, has_hazard }
-import ./inputs { Input, make_sense }
+import ./inputs { Input, are_acceptable }
 import ./precision { Precision }
 import ./range { Range }
 
@@ -33,7 +33,8 @@ pub Warning is Shown {
 }
 
 pub fn analyze(formula: Formula, inputs: [Input], precision: Precision) -> Analysis {
-  claim if succeeds { make_sense(inputs) and blame.is_ranked(result.blame) }
+  claim succeeds == are_acceptable(formula, inputs, precision)
+  claim if succeeds { blame.is_ranked(result.blame) }
   claim if succeeds { result.has_bound_or_warning() }
 
   (graph, root) = Graph.of(formula, inputs, precision)

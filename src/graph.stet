@@ -33,12 +33,20 @@ pub data Entry { node: Node, formula: Frozen<Formula>, size: Int, estimate: Esti
 // A node always comes after its operands.
 pub type Graph {
   precision: Precision,
-  inputs: Map<Text, Input>,
+  pub readonly inputs: Map<Text, Input>,
   pub readonly entries: List<Entry> = [],
   ids: Map<Node, Id> = Map(),
 }
   claim every node, id in @ids { Int(id) < @entries.size and @entries[id].node == node }
   claim every at, entry in @entries { entry.follows(@entries[..at]) }
+  claim every entry in @entries { has_known_leaves(entry.formula.value, @inputs) }
+
+pub spec fn has_known_leaves(formula: Formula, ranges: Map<Text, Input>) -> Bool {
+  every part in formula.subtrees() {
+    (if part is :number(value) { value.is_finite() })
+      and (if part is :input(name) { ranges.has(name) })
+  }
+}
 
 // Whether any node has an overflow, a zero divisor or a negative root of its own.
 pub spec fn has_hazard(entries: [Entry]) -> Bool {
@@ -47,7 +55,13 @@ pub spec fn has_hazard(entries: [Entry]) -> Bool {
 
 // Returns the graph of a formula, and its root.
 pub fn Graph.of(formula: Formula, given: [Input], precision: Precision) -> (Graph, Id) {
-  claim if succeeds { inputs.make_sense(given) }
+  claim succeeds == inputs.are_acceptable(formula, given, precision)
+  claim if succeeds {
+    every name: Text {
+      result.0.inputs.has(name) == any input in given { input.name == name }
+    }
+  }
+
   claim if succeeds and result is (graph, root) {
     Int(root) < graph.entries.size
       and identical(graph.entries[root].formula.value, formula)
@@ -57,6 +71,7 @@ pub fn Graph.of(formula: Formula, given: [Input], precision: Precision) -> (Grap
   var graph = Graph { precision, inputs: inputs.by_name(given, precision) }
   var operands = List<Id>()
   for at, part in formula.parts() {
+    invariant every done in formula.subtrees()[..at] { inputs.is_known(done, given) }
     invariant every id in operands { Int(id) < graph.entries.size }
     invariant identical(formulas_at(graph.entries, operands), stack_after(formula.subtrees()[..at]))
     invariant if has_hazard(graph.entries) {

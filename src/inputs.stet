@@ -1,5 +1,6 @@
 // The ranges that a caller gives for a formula's inputs, and the reasons for refusing them.
 
+import ./formula { Formula }
 import ./precision { Precision }
 
 // An input is any real number from `low` to `high`, inclusive, and rounding it to the precision
@@ -33,13 +34,40 @@ pub spec fn make_sense(inputs: [Input]) -> Bool {
   }
 }
 
+// Every exact input has a float in its range.
+pub spec fn have_floats(inputs: [Input], precision: Precision) -> Bool {
+  every input in inputs {
+    not (input.is_exact and precision.round_up(input.low) > input.high)
+  }
+}
+
+// A constant is finite, and a name has a range.
+pub spec fn is_known(part: Formula, inputs: [Input]) -> Bool {
+  match part {
+    :number(value) => value.is_finite()
+    :input(name) => any input in inputs { input.name == name }
+    else => true
+  }
+}
+
+// Whether there's no reason for a Refusal.
+pub spec fn are_acceptable(formula: Formula, inputs: [Input], precision: Precision) -> Bool {
+  make_sense(inputs)
+    and have_floats(inputs, precision)
+    and every part in formula.subtrees() { is_known(part, inputs) }
+}
+
 pub fn by_name(inputs: [Input], precision: Precision) -> Map<Text, Input> {
-  claim if succeeds { make_sense(inputs) }
-  claim if make_sense(inputs) and inputs.all(input => not input.is_exact) { succeeds }
+  claim succeeds == (make_sense(inputs) and have_floats(inputs, precision))
+  claim if succeeds {
+    every name: Text {
+      result.has(name) == any input in inputs { input.name == name }
+    }
+  }
 
   var named = Map<Text, Input>()
   for at, input in inputs {
-    invariant make_sense(inputs[..at])
+    invariant make_sense(inputs[..at]), have_floats(inputs[..at], precision)
     invariant every name: Text {
       named.has(name) == any j in 0..at { inputs[j].name == name }
     }

@@ -67,6 +67,8 @@ fn Precision.round_normal(self, magnitude: F64) -> F64 {
 
 // Returns the least number in the format that's at least `value`, or infinity if there's none.
 pub fn Precision.round_up(self, value: F64) -> F64 {
+  claim never panics
+
   exponent = @spacing_exponent(value)
   rounded = value.ldexp(-exponent).ceil().ldexp(exponent)
   if rounded > @largest() { F64.infinity() } else { max(rounded, -@largest()) }

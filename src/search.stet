@@ -7,7 +7,7 @@ import ./analysis { Analysis, analyze }
 import ./catalog
 import ./formula { Formula }
 import ./graph { Graph, Id }
-import ./inputs { Input }
+import ./inputs { Input, are_acceptable }
 import ./precision { Precision }
 
 pub data Rewrite { formula: Formula, analysis: Analysis }
@@ -22,6 +22,8 @@ const patience = 3
 const max_growth = 4
 
 pub fn improve(formula: Formula, inputs: [Input], precision: Precision) -> Rewrite? {
+  claim succeeds == are_acceptable(formula, inputs, precision)
+
   var (graph, root) = Graph.of(formula, inputs, precision)
   best = best_version(edit graph, root)
 
