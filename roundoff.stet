@@ -10,6 +10,7 @@ import ./src/formula as formulas
 import ./src/inputs as input_ranges
 import ./src/parser
 import ./src/precision as precisions
+import ./src/program
 import ./src/range
 import ./src/search
 
@@ -36,6 +37,7 @@ pub fn analyze(formula: Formula, inputs: [Input], precision: Precision) -> Analy
   claim if succeeds { blame.is_ranked(result.blame) }
 
   claim if succeeds { result.has_bound_or_warning() }
+  claim if succeeds and result.warnings.is_empty() { program.is_safe(formula, inputs, precision) }
 
   analyses.analyze(formula, inputs, precision)
 }

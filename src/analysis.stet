@@ -6,6 +6,7 @@ import ./formula { Formula }
 import ./graph { Graph, has_hazard }
 import ./inputs { Input, are_acceptable }
 import ./precision { Precision }
+import ./program { is_safe }
 import ./range { Range }
 
 pub data Analysis {
@@ -36,6 +37,7 @@ pub fn analyze(formula: Formula, inputs: [Input], precision: Precision) -> Analy
   claim succeeds == are_acceptable(formula, inputs, precision)
   claim if succeeds { blame.is_ranked(result.blame) }
   claim if succeeds { result.has_bound_or_warning() }
+  claim if succeeds and result.warnings.is_empty() { is_safe(formula, inputs, precision) }
 
   (graph, root) = Graph.of(formula, inputs, precision)
   estimate = graph.estimate(root)

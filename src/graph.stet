@@ -7,6 +7,7 @@ import ./estimate { Estimate }
 import ./formula { Formula, Operator }
 import ./inputs { Input, Refusal }
 import ./precision { Precision }
+import ./program { Point, float_at, is_safe, is_within }
 import ./range { Range }
 
 pub type Id = index of Graph.entries
@@ -40,6 +41,7 @@ pub type Graph {
   claim every node, id in @ids { Int(id) < @entries.size and @entries[id].node == node }
   claim every at, entry in @entries { entry.follows(@entries[..at]) }
   claim every entry in @entries { has_known_leaves(entry.formula.value, @inputs) }
+  claim every entry in @entries { entry.covers_every_point(@inputs, @precision) }
 
 pub spec fn has_known_leaves(formula: Formula, ranges: Map<Text, Input>) -> Bool {
   every part in formula.subtrees() {
@@ -68,10 +70,14 @@ pub fn Graph.of(formula: Formula, given: [Input], precision: Precision) -> (Grap
       and graph.entries[root].estimate.error().is_finite() == not has_hazard(graph.entries)
   }
 
+  claim if succeeds and not has_hazard(result.0.entries) { is_safe(formula, given, precision) }
+
   var graph = Graph { precision, inputs: inputs.by_name(given, precision) }
   var operands = List<Id>()
   for at, part in formula.parts() {
     invariant every done in formula.subtrees()[..at] { inputs.is_known(done, given) }
+    invariant identical(graph.inputs, inputs.by_name(given, precision)),
+      graph.precision == precision
     invariant every id in operands { Int(id) < graph.entries.size }
     invariant identical(formulas_at(graph.entries, operands), stack_after(formula.subtrees()[..at]))
     invariant if has_hazard(graph.entries) {
@@ -98,6 +104,10 @@ pub fn Graph.of(formula: Formula, given: [Input], precision: Precision) -> (Grap
   prove operands.size == 1
   root = pop(edit operands)
   proof unbounded_has_hazard(graph.entries, Int(root))
+  proof if graph.entries[root].is_bounded() {
+    bounded_is_safe(graph.entries[root], graph.inputs, given, precision)
+  }
+
   (graph, root)
 }
 
@@ -170,6 +180,12 @@ fn Graph.size_of(self, node: Node) -> Int {
 }
 
 fn Graph.estimate_of(self, node: Node) -> Estimate {
+  claim every point: Point {
+    if is_in_ranges(point, @inputs) {
+      covers(result, float_at(@formula_of(node), point, @precision))
+    }
+  }
+
   match node {
     :number(bits) => Estimate.of_leaf(Range.point(F64.from_bits(bits)), false, @precision)
     :input(name) => {

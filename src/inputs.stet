@@ -57,8 +57,15 @@ pub spec fn are_acceptable(formula: Formula, inputs: [Input], precision: Precisi
     and every part in formula.subtrees() { is_known(part, inputs) }
 }
 
+pub spec fn are_from(named: Map<Text, Input>, inputs: [Input]) -> Bool {
+  every name, input in named {
+    name == input.name and any given in inputs { identical(given, input) }
+  }
+}
+
 pub fn by_name(inputs: [Input], precision: Precision) -> Map<Text, Input> {
   claim succeeds == (make_sense(inputs) and have_floats(inputs, precision))
+  claim if succeeds { are_from(result, inputs) }
   claim if succeeds {
     every name: Text {
       result.has(name) == any input in inputs { input.name == name }
@@ -68,6 +75,7 @@ pub fn by_name(inputs: [Input], precision: Precision) -> Map<Text, Input> {
   var named = Map<Text, Input>()
   for at, input in inputs {
     invariant make_sense(inputs[..at]), have_floats(inputs[..at], precision)
+    invariant are_from(named, inputs)
     invariant every name: Text {
       named.has(name) == any j in 0..at { inputs[j].name == name }
     }

@@ -69,3 +69,37 @@ proof fn subtrees_rebuild(formula: Formula, before: [Formula]) {
     subtrees_rebuild(right.value, before + left.value.subtrees())
   }
 }
+
+spec fn is_in_ranges(point: Point, ranges: Map<Text, Input>) -> Bool {
+  every name, input in ranges { name == input.name and is_within(point, input) }
+}
+
+// A bounded node's float is never missing, and is in its range.
+spec fn covers(estimate: Estimate, float: F64?) -> Bool {
+  if float is some(value) { estimate.allows(value) } else { estimate is :unbounded(_, _) }
+}
+
+spec fn Entry.covers_every_point(self, ranges: Map<Text, Input>, precision: Precision) -> Bool {
+  every point: Point {
+    if is_in_ranges(point, ranges) {
+      covers(@estimate, float_at(@formula.value, point, precision))
+    }
+  }
+}
+
+proof fn bounded_is_safe(
+  entry: Entry,
+  ranges: Map<Text, Input>,
+  given: [Input],
+  precision: Precision,
+) {
+  require entry.is_bounded(),
+    entry.covers_every_point(ranges, precision),
+    inputs.are_from(ranges, given)
+
+  claim is_safe(entry.formula.value, given, precision)
+
+  prove every point: Point {
+    if every input in given { is_within(point, input) } { is_in_ranges(point, ranges) }
+  }
+}
