@@ -34,7 +34,9 @@ pub fn parse(text: Str) -> Formula fails ParseError { parser.parse(text) }
 // any inputs within their ranges.
 pub fn analyze(formula: Formula, inputs: [Input], precision: Precision) -> Analysis fails Refusal {
   claim succeeds == input_ranges.are_acceptable(formula, inputs, precision)
-  claim if succeeds { blame.is_ranked(result.blame) }
+  claim if succeeds {
+    blame.is_ranked(result.blame) and blame.accounts_for(result.blame, result.error_bound)
+  }
 
   claim if succeeds { result.has_bound_or_warning() }
   claim if succeeds and result.warnings.is_empty() { program.is_safe(formula, inputs, precision) }

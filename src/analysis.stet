@@ -35,7 +35,10 @@ pub Warning is Shown {
 
 pub fn analyze(formula: Formula, inputs: [Input], precision: Precision) -> Analysis {
   claim succeeds == are_acceptable(formula, inputs, precision)
-  claim if succeeds { blame.is_ranked(result.blame) }
+  claim if succeeds {
+    blame.is_ranked(result.blame) and blame.accounts_for(result.blame, result.error_bound)
+  }
+
   claim if succeeds { result.has_bound_or_warning() }
   claim if succeeds and result.warnings.is_empty() { is_safe(formula, inputs, precision) }
 

@@ -17,13 +17,27 @@ pub spec fn is_ranked(blame: [Blame]) -> Bool {
     and every i in 1..blame.size { blame[i - 1].share >= blame[i].share }
 }
 
+// A bound that's zero or infinite has no blame, and any other is shared out in full.
+pub spec fn accounts_for(blame: [Blame], bound: F64) -> Bool {
+  if 0.0 < bound < F64.infinity() {
+    not blame.is_empty() and adds_up(blame)
+  } else {
+    blame.is_empty()
+  }
+}
+
+// Each node costs the total a few parts in 10^16, so this leaves room for a billion of them.
+fn adds_up(blame: [Blame]) -> Bool { 0.999999 <= blame.sum(culprit => culprit.share) <= 1.000001 }
+
 // Lists the roundings that have a share of the root's bound, with the largest first.
 pub fn rank(graph: Graph, root: Id) -> List<Blame> {
-  claim is_ranked(result)
+  claim is_ranked(result), accounts_for(result, graph.estimate(root).error())
+
+  if not 0.0 < graph.estimate(root).error() < F64.infinity() { return [] }
 
   // Each node's share is passed down to its operands, which come before it in the graph.
   var shares = Shares.filled(graph.entries, [0.0, 0.0]), blame = List<Blame>()
-  if graph.estimate(root) is :bounded(_) { shares[root][Int(Measure.absolute)] = 1.0 }
+  shares[root][Int(Measure.absolute)] = 1.0
   for id: Id, entry in reverse graph.entries {
     :bounded(bounds) = entry.estimate else continue
     [absolute_share, relative_share] = shares[id]
@@ -40,6 +54,7 @@ pub fn rank(graph: Graph, root: Id) -> List<Blame> {
   // Ties stay in the order in which a program would reach them.
   blame.reverse()
   blame.sort_by(culprit => -culprit.share)
+  if not adds_up(blame) { panic("each error's shares add up to 1, so the blame's do") }
   blame
 }
 

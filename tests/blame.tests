@@ -39,5 +39,6 @@ test "the shares add up to the whole bound, with the largest first" (seed: u32) 
     expect (shares.sum() - whole).abs() < 1e-12
     expect shares.reversed().is_sorted() and shares.all(share => 0.0 < share <= 1.0)
     expect analysis.blame.all(blame => formula.parts().has(blame.part))
+    expect Set.of(analysis.blame.map(blame => "{blame.part}")).size == shares.size
   }
 }
