@@ -50,6 +50,11 @@ pub spec fn has_known_leaves(formula: Formula, ranges: Map<Text, Input>) -> Bool
   }
 }
 
+// Whether the graph still has these entries, under the same ids.
+pub spec fn Graph.extends(self, before: [Entry]) -> Bool {
+  before.size <= @entries.size and every at, entry in before { identical(@entries[at], entry) }
+}
+
 // Whether any node has an overflow, a zero divisor or a negative root of its own.
 pub spec fn has_hazard(entries: [Entry]) -> Bool {
   any entry in entries { entry.estimate is :unbounded(_, some(_)) }
@@ -123,7 +128,12 @@ pub fn Graph.as_number(self, id: Id) -> F64? {
   if @entries[id].node is :number(bits) { F64.from_bits(bits) } else { none }
 }
 
-pub fn Graph.number(edit self, value: F64) -> Id { @add(:number(value.bits())) }
+pub fn Graph.number(edit self, value: F64) -> Id {
+  claim @extends(old @entries), Int(result) < @entries.size
+  claim @entries[result].formula.value is :number(number) and identical(number, value)
+
+  @add(:number(value.bits()))
+}
 
 // Returns a node's id, and adds the node if it's new.
 pub fn Graph.add(edit self, take node: Node) -> Id {
