@@ -60,9 +60,10 @@ fn tight_operand(edit rng: Rng, precision: Precision) -> Operand {
 
   // A range of one float has its rounding worked out exactly, and a wider one doesn't.
   other = if rng.chance(0.7) { float } else { narrowed(float * rng.float() * 2.0, precision) }
+  far = truth.float_above() * if rng.chance(0.7) { 1.0 } else { rng.float() * 2.0 }
   distance = truth.minus(exactly(float)).abs()
   bounds = Bounds {
-    exact: Range { low: truth.float_below(), high: truth.float_above() },
+    exact: Range { low: min(truth.float_below(), far), high: max(truth.float_above(), far) },
     computed: Range { low: min(float, other), high: max(float, other) },
     error: Error.inherited(:absolute, distance.float_above()),
     relative: tight_relative(edit rng, truth, distance),
