@@ -63,7 +63,6 @@ pub fn Chain.split(self, edit graph: Graph, whole: Link) -> List<Link> {
 
   var links: List<Link> = [whole], at = 0, opened = 0
   while at < links.size and opened < reach {
-    invariant graph.extends(old graph.entries)
     invariant if are_in(old graph.entries, [whole]) {
       are_in(graph.entries, links) and every term: Formula {
         @total(graph.entries, links, term) == @count_in(old graph.entries, whole, term)
@@ -120,7 +119,6 @@ pub fn Chain.join(self, edit graph: Graph, links: [Link]) -> Id {
   var constant = @identity, others = List<Link>()
   kept = without_opposites(links)
   for done, link in kept {
-    invariant every other in others { kept.has(other) }
     invariant every term: Formula {
       @total(graph.entries, others, term) == @total(graph.entries, kept[..done], term)
     }
@@ -143,12 +141,9 @@ pub fn Chain.join(self, edit graph: Graph, links: [Link]) -> Id {
 
   proof if are_in(old graph.entries, links) {
     totals_stay(self, old graph.entries, graph, terms)
-    prove are_in(graph.entries, others)
     prove every term: Formula {
       @total(graph.entries, others, term) == @total(old graph.entries, links, term)
     }
-
-    prove if self is :product { others[1..] == terms }
   }
 
   if self is :product and constant == -1.0 and others[1..].any(link => not link.is_inverted) {
@@ -220,7 +215,6 @@ fn Chain.link_up(self, edit graph: Graph, links: [Link]) -> Id {
   }
 
   for at, link in links {
-    invariant graph.extends(old graph.entries)
     invariant if are_in(old graph.entries, links) {
       Int(whole) < graph.entries.size and every term: Formula {
         @count(graph.entries[whole].formula.value, term)

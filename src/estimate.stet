@@ -125,7 +125,6 @@ pub fn Estimate.combine(
     if @allows(x) and right.allows(y) { result.allows(precision.round(operator.apply(x, y))) }
   } by {
     prove identical(x - y, x + -y)
-    cases operator
   }
 
   match operator {
@@ -264,6 +263,7 @@ fn Bounds.rounded(self, loss: Loss, precision: Precision) -> Estimate {
   claim every x: F64 {
     if @computed.low <= x <= @computed.high { result.allows(precision.round(x)) }
   } by {
+    // It stays above the low end, and below the high one.
     rounding_keeps_order(precision, @computed.low, x)
     rounding_keeps_order(precision, x, @computed.high)
   }

@@ -80,9 +80,6 @@ pub fn Graph.of(formula: Formula, given: [Input], precision: Precision) -> (Grap
   var graph = Graph { precision, inputs: inputs.by_name(given, precision) }
   var operands = List<Id>()
   for at, part in formula.parts() {
-    invariant every done in formula.subtrees()[..at] { inputs.is_known(done, given) }
-    invariant identical(graph.inputs, inputs.by_name(given, precision)),
-      graph.precision == precision
     invariant every id in operands { Int(id) < graph.entries.size }
     invariant identical(formulas_at(graph.entries, operands), stack_after(formula.subtrees()[..at]))
     invariant if has_hazard(graph.entries) {
@@ -105,8 +102,8 @@ pub fn Graph.of(formula: Formula, given: [Input], precision: Precision) -> (Grap
     operands.push(graph.add(node))
   }
 
-  proof subtrees_rebuild(formula, [])
-  prove operands.size == 1
+  // Only the root is left, so any hazard has reached it.
+  prove operands.size == 1 by { subtrees_rebuild(formula, []) }
   root = pop(edit operands)
   proof unbounded_has_hazard(graph.entries, Int(root))
   proof if graph.entries[root].is_bounded() {
@@ -193,6 +190,13 @@ fn Graph.estimate_of(self, node: Node) -> Estimate {
   claim every point: Point {
     if is_in_ranges(point, @inputs) {
       covers(result, float_at(@formula_of(node), point, @precision))
+    }
+  } by {
+    // Without these, the search for a proof takes much longer.
+    if node is :negation(operand) | :square_root(operand) { covers_point(self, operand, point) }
+    if node is :binary(_, left, right) {
+      covers_point(self, left, point)
+      covers_point(self, right, point)
     }
   }
 

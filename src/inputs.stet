@@ -75,7 +75,6 @@ pub fn by_name(inputs: [Input], precision: Precision) -> Map<Text, Input> {
   var named = Map<Text, Input>()
   for at, input in inputs {
     invariant make_sense(inputs[..at]), have_floats(inputs[..at], precision)
-    invariant are_from(named, inputs)
     invariant every name: Text {
       named.has(name) == any j in 0..at { inputs[j].name == name }
     }

@@ -29,11 +29,8 @@ pub proof fn rounding_keeps_order(precision: Precision, a: F64, b: F64) {
   claim precision.round(a) <= precision.round(b)
 
   if precision is :double { return }
-  prove precision.largest() > 0.0 by { cases precision }
-  prove if a == 0.0 or b == 0.0 { precision.round_magnitude(0.0) == 0.0 } by {
-    edge_stays(precision)
-  }
 
+  // A negative number rounds as its magnitude does.
   if a.abs() <= b.abs() {
     magnitudes_keep_order(precision, a.abs(), b.abs())
   } else {

@@ -29,8 +29,6 @@ proof fn unbounded_has_hazard(entries: [Entry], id: Int) {
 
   claim entries[id].is_bounded() or has_hazard(entries)
 
-  prove entries[id].follows(entries[..id])
-
   if entries[id].node is :negation(operand) | :square_root(operand) {
     unbounded_has_hazard(entries, Int(operand))
   }
@@ -87,6 +85,14 @@ spec fn Entry.covers_every_point(self, ranges: Map<Text, Input>, precision: Prec
   }
 }
 
+proof fn covers_point(graph: Graph, id: Id, point: Point) {
+  require Int(id) < graph.entries.size, is_in_ranges(point, graph.inputs)
+
+  spec entry = graph.entries[id]
+
+  claim covers(entry.estimate, float_at(entry.formula.value, point, graph.precision))
+}
+
 proof fn bounded_is_safe(
   entry: Entry,
   ranges: Map<Text, Input>,
@@ -98,8 +104,4 @@ proof fn bounded_is_safe(
     inputs.are_from(ranges, given)
 
   claim is_safe(entry.formula.value, given, precision)
-
-  prove every point: Point {
-    if every input in given { is_within(point, input) } { is_in_ranges(point, ranges) }
-  }
 }

@@ -10,15 +10,9 @@ proof fn magnitudes_keep_order(precision: Precision, a: F64, b: F64) {
 
   spec edge = precision.smallest_normal()
   edge_stays(precision)
-  if a < edge {
-    subnormals_keep_order(precision, 0.0, a)
-    subnormals_keep_order(precision, a, min(b, edge))
-  }
+  if a < edge { subnormals_keep_order(precision, a, min(b, edge)) }
 
-  if b >= edge {
-    normals_keep_order(precision, edge, max(a, edge))
-    normals_keep_order(precision, max(a, edge), b)
-  }
+  if b >= edge { normals_keep_order(precision, edge, max(a, edge)) }
 }
 
 proof fn edge_stays(precision: Precision) {
@@ -26,8 +20,8 @@ proof fn edge_stays(precision: Precision) {
 
   spec edge = precision.smallest_normal()
 
-  claim edge > 0.0 by { cases precision }
-  claim precision.round_subnormal(0.0) == 0.0 by { cases precision }
+  claim edge > 0.0
+  claim precision.round_subnormal(0.0) == 0.0
   claim precision.round_subnormal(edge) == edge by {
     // The prover only does this arithmetic once it has the numbers.
     spec offset = power_of_two(54 - precision.bits - precision.max_exponent)
@@ -41,17 +35,17 @@ proof fn edge_stays(precision: Precision) {
     }
   }
 
-  claim precision.round_normal(edge) == edge by { cases precision }
+  claim precision.round_normal(edge) == edge
 }
 
 proof fn subnormals_keep_order(precision: Precision, a: F64, b: F64) {
   require a <= b
 
-  claim precision.round_subnormal(a) <= precision.round_subnormal(b) by { cases precision }
+  claim precision.round_subnormal(a) <= precision.round_subnormal(b)
 }
 
 proof fn normals_keep_order(precision: Precision, a: F64, b: F64) {
   require 0.0 < a <= b
 
-  claim precision.round_normal(a) <= precision.round_normal(b) by { cases precision }
+  claim precision.round_normal(a) <= precision.round_normal(b)
 }

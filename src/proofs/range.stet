@@ -8,8 +8,6 @@ proof fn between_sums(xs: Range, ys: Range, x: F64, y: F64) {
   claim xs.low + ys.low <= x + y <= xs.high + ys.high
 
   prove x + ys.low <= x + y <= x + ys.high
-  prove xs.low + ys.low <= x + ys.low
-  prove x + ys.high <= xs.high + ys.high
 }
 
 proof fn product_is_enclosed(a: F64, b: F64) {
@@ -52,6 +50,7 @@ proof fn between_squares(small: F64, x: F64, large: F64) {
     squares_keep_order(small, -x)
     squares_keep_order(-x, large)
   } else {
+    // Here x is its own magnitude.
     squares_keep_order(small, x)
     squares_keep_order(x, large)
   }
@@ -78,8 +77,5 @@ proof fn signs_cancel(a: F64, b: F64) {
   require a.is_finite(), b.is_finite()
 
   claim -a * -b == a * b
-  claim if b != 0.0 { -a / -b == a / b } by {
-    prove -a / -b == -(a / -b)
-    prove a / -b == -(a / b)
-  }
+  claim if b != 0.0 { -a / -b == a / b } by { prove -a / -b == -(a / -b) }
 }
