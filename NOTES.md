@@ -7,7 +7,7 @@
 
 ## Rules that always hold
 1. For inputs within their ranges, the true error never exceeds the reported bound, and the true value is in the reported range.
-2. If a formula can overflow, divide by zero or take the root of a negative number, I get a warning, and no finite bound.
+2. If a formula can overflow, divide by zero or take the root of a negative number, I get a warning, and no finite bound. With no warning, the bound is finite.
 3. A rewrite has the same mathematical value as my formula, everywhere in my ranges.
 4. A rewrite's bound is strictly smaller than my formula's.
 5. The blame accounts for the whole bound, with the largest share first.
@@ -21,5 +21,6 @@
 - A formula that's undefined for some inputs is never rewritten into one that's defined there, so `x / x` stays as it is if x may be zero. One that only overflows, or only divides by zero through rounding, can be rewritten.
 - Constants are merged only if the result is exactly an F64.
 - A rewrite has at most four times as many nodes as the original. In a long sum or product, terms are only paired within about eight places of each other.
+- An exact input's ends needn't be floats, and its range isn't narrowed to the floats in it. So an end that rounds to zero or overflows can bring a warning that no float in the range deserves.
 - A range for a name that the formula doesn't use is checked, and otherwise ignored.
 - An input's name is any text, but only one made of ASCII letters, digits and `_`, not starting with a digit, reads back through `parse`.
