@@ -18,6 +18,12 @@ test "cancellation is blamed on the roundings that it exposes" {
     == "x * x: 50%, y * y: 50%"
 }
 
+test "a term that's too small to matter isn't blamed" {
+  inputs = [real("x", 1e-3, 1e3), real("y", 1e-10, 2e-10)]
+  expect blame_for("1 / (x + y * y)", inputs)
+    == "x + y * y: 40%, x: 40%, 1 / (x + y * y): 20%, y: 0%, y * y: 0%"
+}
+
 test "a part that occurs twice is listed once" {
   expect blame_for("(x + 1) * (x + 1)", [float("x", 2, 2.5)])
     == "x + 1: 64%, (x + 1) * (x + 1): 36%"
