@@ -1,6 +1,7 @@
 import random
-import roundoff { Input, Precision, analyze, parse }
-import ./cases { float, pick, random_formula, random_inputs, real }
+import roundoff { Formula, Input, Precision, analyze, parse }
+import ./cases { float, formula_of_each, names, pick, random_formula, random_inputs, real }
+import ./model { worst_effect }
 
 fn blame_for(text: Str, inputs: [Input]) -> Text {
   analyze(parse(text), inputs, :single).blame
@@ -46,5 +47,27 @@ test "the shares add up to the whole bound, with the largest first" (seed: u32) 
     expect shares.reversed().is_sorted() and shares.all(share => 0.0 < share <= 1.0)
     expect analysis.blame.all(blame => formula.parts().has(blame.part))
     expect Set.of(analysis.blame.map(blame => "{blame.part}")).size == shares.size
+  }
+}
+
+// A share is of the bound, which is looser than the worst error, so this allows a wide margin.
+fn expect_fair_blame(formula: Formula, inputs: [Input]) {
+  analysis = analyze(formula, inputs, :single)
+  for blame in analysis.blame.filter(blame => blame.share > 0.01) {
+    if blame.share * analysis.error_bound > 1000.0 * worst_effect(blame.part, formula, inputs) {
+      panic("{blame.part} can't cause {blame.share} of the error in {formula}, for {inputs}")
+    }
+  }
+}
+
+test "a rounding is only blamed for error that it can cause, among terms of any size" (seed: u32) {
+  var rng = random.new(seed)
+  for _ in 0..20 {
+    inputs = names[..rng.between(2, 4)].map(name => {
+      low = (1.0 + rng.float()).ldexp(rng.between(-24, 24))
+      real(name, low, low * (1.0 + 7.0 * rng.float()))
+    })
+
+    expect_fair_blame(formula_of_each(edit rng, inputs, [:add, :multiply, :divide]), inputs)
   }
 }

@@ -71,6 +71,20 @@ fn grouping_of(edit rng: Rng, links: [Formula], operators: [Operator], length: I
   if rng.chance(0.1) { whole.negated() } else { whole }
 }
 
+// Returns a formula that has each input once, so its extremes are at the corners of their ranges.
+pub fn formula_of_each(edit rng: Rng, inputs: [Input], operators: [Operator]) -> Formula {
+  whole = if inputs is [input] {
+    Formula.input(input.name)
+  } else {
+    middle = rng.between(1, inputs.size - 1)
+    left = formula_of_each(edit rng, inputs[..middle], operators)
+    right = formula_of_each(edit rng, inputs[middle..], operators)
+    left.combine(pick(edit rng, operators), right)
+  }
+
+  if rng.chance(0.2) { whole.sqrt() } else { whole }
+}
+
 // These are positive and close to 1, so that a long product is usually defined.
 pub fn tame_inputs(edit rng: Rng) -> List<Input> {
   names.map(name => {

@@ -2,7 +2,7 @@
 // the package's types, and none of its arithmetic.
 
 import half { BF16, F16 }
-import roundoff { Formula, Precision, parse }
+import roundoff { Formula, Input, Operator, Precision, parse }
 import ../src/exact { Fraction, exactly }
 
 // An input's true value, and the nearest F64.
@@ -57,17 +57,55 @@ pub fn computed_value(formula: Formula, point: Map<Text, Sample>, precision: Pre
     :binary(operator, left, right) => {
       x = try computed_value(left.value, point, precision)
       y = try computed_value(right.value, point, precision)
-      match operator {
-        :add => x + y
-        :subtract => x - y
-        :multiply => x * y
-        :divide => x / y
-      }
+      operate(operator, x, y)
     }
   }
 
   narrow = narrowed(wide, precision)
   if narrow.is_finite() { narrow } else { none }
+}
+
+// Returns the most that rounding just this part to single precision can move the formula, at any
+// corner of the ranges. No value in the formula may be negative.
+pub fn worst_effect(part: Formula, formula: Formula, inputs: [Input]) -> F64 {
+  var worst = 0.0
+  for corner in 0..(1 << inputs.size) {
+    var point = Map<Text, F64>()
+    for at, input in inputs {
+      point[input.name] = if ((corner >> at) & 1) == 0 { input.low } else { input.high }
+    }
+
+    effect = wide_value(formula, point, part) - wide_value(formula, point, none)
+    worst = max(worst, effect.abs())
+  }
+
+  worst
+}
+
+// Works in F64s, and raises the `nudged` part by the most that single precision could.
+fn wide_value(formula: Formula, point: Map<Text, F64>, nudged: Formula?) -> F64 {
+  value = match formula {
+    :number(value) => value
+    :input(name) => point.get(name) else panic("{name} has no value")
+    :negation(operand) => -wide_value(operand.value, point, nudged)
+    :square_root(operand) => wide_value(operand.value, point, nudged).sqrt()
+    :binary(operator, left, right) => operate(
+      operator,
+      wide_value(left.value, point, nudged),
+      wide_value(right.value, point, nudged),
+    )
+  }
+
+  if nudged == formula { value + max(value.ldexp(-24), F64(1.0).ldexp(-150)) } else { value }
+}
+
+fn operate(operator: Operator, x: F64, y: F64) -> F64 {
+  match operator {
+    :add => x + y
+    :subtract => x - y
+    :multiply => x * y
+    :divide => x / y
+  }
 }
 
 pub fn narrowed(value: F64, precision: Precision) -> F64 {
