@@ -167,7 +167,12 @@ fn Estimate.plus(self, right: Estimate, precision: Precision) -> Estimate {
 
   error = Error.inherited(:absolute, x.error.total, y.error.total)
   has_one_sign = min(xs.low, ys.low) >= 0.0 or max(xs.high, ys.high) <= 0.0
-  relative = if has_one_sign and y.relative is some(other) { x.relative?.plus(other) } else { none }
+  relative = if has_one_sign and y.relative is some(other) {
+    x.relative?.plus(other, xs, ys)
+  } else {
+    none
+  }
+
   Bounds { exact, computed, error, relative }.rounded(loss, precision)
 }
 

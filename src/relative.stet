@@ -7,6 +7,7 @@
 import ./error { Error }
 import ./outward { product_up, quotient_up, root_down, root_up, sum_down, sum_up }
 import ./precision { Precision }
+import ./range { Range }
 
 // |d| is at most `ratio`, and |p| is at most `floor`. Only underflow makes the floor more than zero,
 // and it has no shares of its own, so the blame for it follows the ratio's.
@@ -33,10 +34,24 @@ pub fn Relative.negated(self) -> Relative {
   Relative { ..self, ratio: Error.inherited(:relative, @ratio.total) }
 }
 
-// This is only for operands whose true values have the same sign, so that nothing cancels.
-pub fn Relative.plus(self, y: Relative) -> Relative? {
-  shares = Error.inherited(:relative, @ratio.total, y.ratio.total)
-  Relative.new(Error { ..shares, total: max(@ratio.total, y.ratio.total) }, sum_up(@floor, y.floor))
+// This is only for true values in `xs` and `ys` that have the same sign, so that nothing cancels.
+// The sum's ratio is then (xd + ye) / (x + y), which is a weighted mean of d and e.
+pub fn Relative.plus(self, y: Relative, xs: Range, ys: Range) -> Relative? {
+  weighted = Error.inherited(
+    :relative,
+    product_up(@ratio.total, largest_weight(xs, ys)),
+    product_up(y.ratio.total, largest_weight(ys, xs)),
+  )
+
+  total = min(weighted.total, max(@ratio.total, y.ratio.total))
+  Relative.new(Error { ..weighted, total }, sum_up(@floor, y.floor))
+}
+
+// Returns the largest fraction of a sum that a term can be, if the other has the same sign.
+fn largest_weight(term: Range, other: Range) -> F64 {
+  largest = term.largest_magnitude()
+  if largest == 0.0 { return 0.0 }
+  quotient_up(largest, sum_down(largest, other.smallest_magnitude()))
 }
 
 // x'y' = xy(1 + d)(1 + e) + x(1 + d)q + py'

@@ -8,7 +8,9 @@ fn off_by(ratio: F64) -> Relative {
 }
 
 test "each rule reaches the worst case of its operands" {
-  expect off_by(0.25).plus(off_by(0.5))?.ratio.total == 0.5
+  wide = Range { low: 0, high: 1 }
+  expect off_by(0.25).plus(off_by(0.5), wide, wide)?.ratio.total == 0.5
+  expect off_by(0.25).plus(off_by(0.5), Range.point(3), Range.point(1))?.ratio.total == 1.25 / 4.0
   expect off_by(0.25).times(off_by(0.5), 1, 1)?.ratio.total == 1.25 * 1.5 - 1.0
   expect off_by(0.25).over(off_by(0.2), 1, 1) is some(quotient)
     and quotient.ratio.total.is_near(1.25 / 0.8 - 1.0, 1e-15)
@@ -40,6 +42,11 @@ fn worst_for(edit rng: Rng, truth: F64) -> Operand {
   }
 }
 
+fn range_with(edit rng: Rng, truth: F64) -> Range {
+  other = if rng.chance(0.6) { truth } else { truth * F64(rng.below(8)) / 2.0 }
+  Range { low: min(truth, other), high: max(truth, other) }
+}
+
 // What the type means. A rule that gives no bound promises nothing.
 fn covers(bound: Relative?, truth: Fraction, computed: Fraction) -> Bool {
   relative = bound else return true
@@ -64,7 +71,8 @@ test "each operation's bound covers its worst operands, to the last bit" (seed: 
     x = worst_operand(edit rng)
     y = worst_operand(edit rng)
     (true_x, true_y) = (exactly(x.truth), exactly(y.truth))
-    expect covers(x.bound.plus(y.bound), true_x.plus(true_y), x.computed.plus(y.computed))
+    sum = x.bound.plus(y.bound, range_with(edit rng, x.truth), range_with(edit rng, y.truth))
+    expect covers(sum, true_x.plus(true_y), x.computed.plus(y.computed))
 
     product = x.bound.times(y.bound, x.truth, y.computed.abs().float_above())
     expect covers(product, true_x.times(true_y), x.computed.times(y.computed))
