@@ -25,6 +25,11 @@ test "a term that's too small to matter isn't blamed" {
     == "x + y * y: 40%, x: 40%, 1 / (x + y * y): 20%, y: 0%, y * y: 0%"
 }
 
+test "an underflow is blamed on the operation that underflows" {
+  inputs = [real("x", 0, 1e-20), real("y", 0, 1e-20)]
+  expect blame_for("sqrt(x * y)", inputs).starts_with("x * y: 100%, ")
+}
+
 test "a part that occurs twice is listed once" {
   expect blame_for("(x + 1) * (x + 1)", [float("x", 2, 2.5)])
     == "x + 1: 64%, (x + 1) * (x + 1): 36%"
