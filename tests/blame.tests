@@ -76,3 +76,14 @@ test "a rounding is only blamed for error that it can cause, among terms of any 
     expect_fair_blame(formula_of_each(edit rng, inputs, [:add, :multiply, :divide]), inputs)
   }
 }
+
+test "a rounding is only blamed for error that it can cause, near underflow too" (seed: u32) {
+  var rng = random.new(seed)
+  for _ in 0..20 {
+    inputs = names[..rng.between(2, 4)].map(name => {
+      real(name, 0, (1.0 + rng.float()).ldexp(rng.between(-70, 0)))
+    })
+
+    expect_fair_blame(formula_of_each(edit rng, inputs, [:multiply]), inputs)
+  }
+}
