@@ -1,6 +1,6 @@
 // Divides a formula's error bound among the roundings that make it up.
 
-import ./error { Error, Measure }
+import ./error { Error, Measure, Shares, no_shares }
 import ./formula { Formula }
 import ./graph { Graph, Id, Node }
 
@@ -9,8 +9,8 @@ import ./graph { Graph, Id, Node }
 // occurs.
 pub data Blame { part: Formula, share: F64 }
 
-// How much of the root's bound passes through each node's bound of each Measure.
-type Shares = SideTable<Id, [F64; 2]>
+// How much of the root's bound passes through each of each node's bounds.
+type ShareTable = SideTable<Id, Shares>
 
 pub spec fn is_ranked(blame: [Blame]) -> Bool {
   (every culprit in blame { 0.0 < culprit.share <= 1.0 })
@@ -36,14 +36,15 @@ pub fn rank(graph: Graph, root: Id) -> List<Blame> {
   if not 0.0 < graph.estimate(root).error() < F64.infinity() { return [] }
 
   // Each node's share is passed down to its operands, which come before it in the graph.
-  var shares = Shares.filled(graph.entries, [0.0, 0.0]), blame = List<Blame>()
+  var shares = ShareTable.filled(graph.entries, no_shares), blame = List<Blame>()
   shares[root][Int(Measure.absolute)] = 1.0
   for id: Id, entry in reverse graph.entries {
     :bounded(bounds) = entry.estimate else continue
-    [absolute_share, relative_share] = shares[id]
+    [absolute_share, ratio_share, floor_share] = shares[id]
     var share = pass_down(edit shares, entry.node, bounds.error, absolute_share)
     if bounds.relative is some(relative) {
-      share += pass_down(edit shares, entry.node, relative.ratio, relative_share)
+      share += pass_down(edit shares, entry.node, relative.ratio, ratio_share)
+      share += pass_down(edit shares, entry.node, relative.floor, floor_share)
     }
 
     if share > 0.0 {
@@ -59,17 +60,20 @@ pub fn rank(graph: Graph, root: Id) -> List<Blame> {
 }
 
 // Gives a node's operands their parts of a share, and returns the part that's the node's own.
-fn pass_down(edit shares: Shares, node: Node, error: Error, share: F64) -> F64 {
-  source = Int(error.source)
+fn pass_down(edit shares: ShareTable, node: Node, error: Error, share: F64) -> F64 {
   match node {
     :number(_) | :input(_) => {}
     :negation(operand) | :square_root(operand) =>
-      shares[operand][source] += share * error.left_share
+      give(edit shares[operand], error.left_shares, share)
     :binary(_, left, right) => {
-      shares[left][source] += share * error.left_share
-      shares[right][source] += share * error.right_share
+      give(edit shares[left], error.left_shares, share)
+      give(edit shares[right], error.right_shares, share)
     }
   }
 
   share * error.own_share
+}
+
+fn give(edit operand: Shares, parts: Shares, share: F64) {
+  for at, part in parts { operand[at] += share * part }
 }

@@ -1,36 +1,53 @@
 // A bound on a node's error, which remembers where the error came from.
 
+import arrays
 import ./outward { sum_up }
 
-pub type Measure = absolute | relative
+// A node has an absolute bound, and may have a relative one, which is a ratio and a floor.
+pub type Measure = absolute | ratio | floor
+
+// A share for each of a node's bounds, in the order of Measure.
+pub type Shares = [F64; 3]
+
+pub const no_shares: Shares = [0.0; 3]
 
 // The total is rounded up. The shares only guide the blame, so they're rounded to the nearest. They
 // add up to 1, unless the total is zero or infinite.
 pub data Error {
   total: F64,
-  source: Measure,  // Which of the operands' two bounds this one was worked out from.
-  left_share: F64 = 0.0,
-  right_share: F64 = 0.0,
+  left_shares: Shares = no_shares,
+  right_shares: Shares = no_shares,
   own_share: F64 = 0.0,
 }
 
-// Returns the error that a node gets from its operands. A lone operand counts as the left one.
+// Returns the error that a node gets from this bound of its operands. A lone operand counts as the
+// left one.
 pub fn Error.inherited(source: Measure, left: F64 = 0.0, right: F64 = 0.0) -> Error {
-  total = sum_up(left, right)
-  if total == 0.0 { return Error { total, source } }
-  Error { total, source, left_share: left / total, right_share: right / total }
+  var error = Error { total: sum_up(left, right) }
+  if error.total == 0.0 { return error }
+  error.left_shares[Int(source)] = left / error.total
+  error.right_shares[Int(source)] = right / error.total
+  error
 }
 
 // Adds the error of the node's own rounding.
-pub fn Error.plus_own(self, own: F64) -> Error {
-  if own == 0.0 { return self }
-  total = sum_up(@total, own)
-  kept = @total / total
+pub fn Error.plus_own(self, own: F64) -> Error { @plus(Error { total: own, own_share: 1.0 }) }
+
+pub fn Error.plus(self, other: Error) -> Error {
+  if other.total == 0.0 { return self }
+  total = sum_up(@total, other.total)
+  (kept, added) = (@total / total, other.total / total)
   Error {
     total,
-    source: @source,
-    left_share: @left_share * kept,
-    right_share: @right_share * kept,
-    own_share: @own_share * kept + own / total,
+    left_shares: mixed(@left_shares, kept, other.left_shares, added),
+    right_shares: mixed(@right_shares, kept, other.right_shares, added),
+    own_share: @own_share * kept + other.own_share * added,
   }
+}
+
+// Returns an error of another size, with the same causes.
+pub fn Error.resized(self, total: F64) -> Error { Error { ..self, total } }
+
+fn mixed(a: Shares, a_weight: F64, b: Shares, b_weight: F64) -> Shares {
+  arrays.filled_by(at => a[at] * a_weight + b[at] * b_weight)
 }

@@ -301,7 +301,7 @@ fn Bounds.best_relative(self) -> Relative? {
   if not smallest > 0.0 { return @relative }
   implied = quotient_up(@error.total, smallest)
   if @relative is some(relative) and relative.whole_ratio(smallest) <= implied { return relative }
-  Relative.new(Error { ..@error, total: implied })
+  Relative.new(@error.resized(implied))
 }
 
 fn rounding_error(values: Range, loss: Loss, precision: Precision) -> F64 {

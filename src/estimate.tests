@@ -77,11 +77,11 @@ fn tight_operand(edit rng: Rng, precision: Precision) -> Operand {
 fn tight_relative(edit rng: Rng, truth: Fraction, distance: Fraction) -> Relative? {
   if rng.chance(0.3) { return none }
   if rng.chance(0.3) {
-    return Relative.new(Error.inherited(:relative), distance.float_above())
+    return Relative.new(Error.inherited(:ratio), Error.inherited(:floor, distance.float_above()))
   }
 
   if distance.minus(truth.abs()).is_at_least(0.0) { return none }
-  Relative.new(Error.inherited(:relative, (try distance.over(truth.abs())).float_above()))
+  Relative.new(Error.inherited(:ratio, (try distance.over(truth.abs())).float_above()))
 }
 
 // Expects of a result all that the next step will take for granted.
@@ -96,7 +96,7 @@ fn expect_held(estimate: Estimate, truth: Fraction?, unrounded: F64, precision: 
   expect distance.is_at_most(bounds.error.total)
   if bounds.relative is some(relative) {
     expect distance.minus(value.abs().times(exactly(relative.ratio.total)))
-      .is_at_most(relative.floor)
+      .is_at_most(relative.floor.total)
   }
 }
 

@@ -4,7 +4,7 @@ import ./exact { Fraction, exactly, short_or_long }
 // These errors are large, so that their products show. Random formulas seldom reach that.
 
 fn off_by(ratio: F64) -> Relative {
-  Relative { ratio: Error.inherited(:relative, ratio), floor: 0.0 }
+  Relative { ratio: Error.inherited(:ratio, ratio), floor: Error.inherited(:floor) }
 }
 
 test "each rule reaches the worst case of its operands" {
@@ -38,7 +38,7 @@ fn worst_for(edit rng: Rng, truth: F64) -> Operand {
   Operand {
     truth,
     computed: exactly(truth).plus(if rng.chance(0.6) { error } else { error.negated() }),
-    bound: Relative { ..off_by(ratio), floor },
+    bound: Relative { ..off_by(ratio), floor: Error.inherited(:floor, floor) },
   }
 }
 
@@ -51,7 +51,7 @@ fn range_with(edit rng: Rng, truth: F64) -> Range {
 fn covers(bound: Relative?, truth: Fraction, computed: Fraction) -> Bool {
   relative = bound else return true
   scaled = truth.abs().times(exactly(relative.ratio.total))
-  computed.minus(truth).abs().minus(scaled).is_at_most(relative.floor)
+  computed.minus(truth).abs().minus(scaled).is_at_most(relative.floor.total)
 }
 
 test "a bound covers the worst float in each of its forms, to the last bit" (seed: u32) {
@@ -91,7 +91,7 @@ test "a root's bound covers its worst operand, to the last bit" (seed: u32) {
     root = if rng.chance(0.2) { 0.0 } else { F64(F32(short_or_long(edit rng))) }
     x = worst_for(edit rng, root * root)
     bound = x.bound.sqrt() else continue
-    reach = exactly(root).times(exactly(bound.ratio.total)).plus(exactly(bound.floor))
+    reach = exactly(root).times(exactly(bound.ratio.total)).plus(exactly(bound.floor.total))
     (low, high) = (exactly(root).minus(reach), exactly(root).plus(reach))
     expect low.is_at_most(0.0) or x.computed.minus(low.times(low)).is_at_least(0.0)
     expect x.computed.minus(high.times(high)).is_at_most(0.0)
