@@ -30,6 +30,16 @@ test "an underflow is blamed on the operation that underflows" {
   expect blame_for("sqrt(x * y)", inputs).starts_with("x * y: 100%, ")
 }
 
+test "a sum or a root isn't blamed for underflow, nor a halving for its last bit" {
+  inputs = [real("x", -1e-20, 1e-20), real("y", -1e-20, 1e-20)]
+  expect blame_for("sqrt(x * x + y * y)", inputs).starts_with("x * x: 50%, y * y: 50%, ")
+  expect blame_for("sqrt(x / 2)", [real("x", 0, 2)]) == "x: 50%, sqrt(x / 2): 50%, x / 2: 0%"
+
+  // Each root is off by a last bit at most, and the outer one halves the inner one's.
+  tiny = analyze(parse("sqrt(sqrt(x))"), [float("x", 0, F64(1.0).ldexp(-20))], :half)
+  expect tiny.error_bound < 1.01 * F64(1.0).ldexp(-16)
+}
+
 test "a part that occurs twice is listed once" {
   expect blame_for("(x + 1) * (x + 1)", [float("x", 2, 2.5)])
     == "x + 1: 64%, (x + 1) * (x + 1): 36%"
