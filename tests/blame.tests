@@ -97,3 +97,19 @@ test "a rounding is only blamed for error that it can cause, near underflow too"
     expect_fair_blame(formula_of_each(edit rng, inputs, [:multiply]), inputs)
   }
 }
+
+test "an operation is only blamed for the kinds of loss that it can have" (seed: u32) {
+  var rng = random.new(seed)
+  for _ in 0..20 {
+    // The terms are alike in size, and reach down to zero.
+    are_squares = rng.chance(0.5)
+    scale = rng.between(-145, 0) / if are_squares { 2 } else { 1 }
+    inputs = names[..rng.between(1, 3)].map(name => real(name, 0, (1.0 + rng.float()).ldexp(scale)))
+    terms = inputs.map(input => {
+      x = input.name
+      if are_squares { "{x} * {x}" } else { pick(edit rng, ["{x} / 2", "{x} * 0.25", "{x} * 3"]) }
+    })
+
+    expect_fair_blame(parse(terms.join(" + ")).sqrt(), inputs)
+  }
+}

@@ -96,7 +96,24 @@ fn wide_value(formula: Formula, point: Map<Text, F64>, nudged: Formula?) -> F64 
     )
   }
 
-  if nudged == formula { value + max(value.ldexp(-24), F64(1.0).ldexp(-150)) } else { value }
+  if nudged == formula { value + worst_rounding(formula, value) } else { value }
+}
+
+fn worst_rounding(part: Formula, value: F64) -> F64 {
+  (last_bit, underflow) = (value.ldexp(-24), F64(1.0).ldexp(-150))
+  match part {
+    :binary(:add | :subtract, _, _) | :square_root(_) => if last_bit > underflow {
+      last_bit
+    } else {
+      0.0
+    }
+    :binary(_, _, :number(scale)) if scale.frexp().0 == 0.5 => if last_bit > underflow {
+      0.0
+    } else {
+      underflow
+    }
+    else => max(last_bit, underflow)
+  }
 }
 
 fn operate(operator: Operator, x: F64, y: F64) -> F64 {
