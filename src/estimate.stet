@@ -5,6 +5,7 @@
 
 import ./error { Error }
 import ./formula { Operator }
+import ./loss { Loss, no_loss }
 import ./outward { product_up, quotient_up, root_down, root_up, sum_down }
 import ./precision { Precision, rounding_keeps_order }
 import ./range { Range }
@@ -24,9 +25,6 @@ pub type Estimate =
 
 // The true value is in `exact`, the program's is in `computed`, and they're at most `error` apart.
 pub data Bounds { exact: Range, computed: Range, error: Error, relative: Relative? }
-
-// How much of an operation's result can be lost when it's rounded.
-type Loss = nothing | only_underflow | last_bits
 
 // A node has a finite bound only if its operands do. If they do and it doesn't, it has a hazard.
 pub spec fn Estimate.is_explained(self, are_operands_bounded: Bool) -> Bool {
@@ -66,7 +64,7 @@ pub fn Estimate.of_leaf(range: Range, is_exact: Bool, precision: Precision) -> E
     relative: none,
   }
 
-  unrounded.rounded(if is_exact { :nothing } else { :last_bits }, precision)
+  unrounded.rounded(if is_exact { no_loss } else { Loss {} }, precision)
 }
 
 pub fn Estimate.negated(self) -> Estimate {
@@ -106,12 +104,13 @@ pub fn Estimate.sqrt(self, precision: Precision) -> Estimate {
     steepest
   }
 
+  // Even the smallest float has a normal root.
   Bounds {
     exact,
     computed,
     error: Error.inherited(:absolute, carried),
     relative: x.relative?.sqrt(),
-  }.rounded(:last_bits, precision)
+  }.rounded(Loss { underflow: false }, precision)
 }
 
 pub fn Estimate.combine(
@@ -157,13 +156,11 @@ fn Estimate.plus(self, right: Estimate, precision: Precision) -> Estimate {
   computed = x.computed.plus(y.computed)
 
   // A sum that's no larger than either operand lies on the finer of their grids, so it's a float.
+  // So is a subnormal sum, since every float lies on that grid.
   smaller = min(x.computed.smallest_magnitude(), y.computed.smallest_magnitude())
   adds_zero = x.computed.only() == 0.0 or y.computed.only() == 0.0
-  loss: Loss = if adds_zero or computed.largest_magnitude() <= smaller {
-    :nothing
-  } else {
-    :last_bits
-  }
+  is_exact = adds_zero or computed.largest_magnitude() <= smaller
+  loss = Loss { last_bits: not is_exact, underflow: false }
 
   error = Error.inherited(:absolute, x.error.total, y.error.total)
   has_one_sign = min(xs.low, ys.low) >= 0.0 or max(xs.high, ys.high) <= 0.0
@@ -249,8 +246,8 @@ fn as_power_of_two(range: Range) -> Int? {
 
 // Multiplying by 2^scale only changes a float's exponent.
 fn loss_when_scaled(scale: Int?) -> Loss {
-  power = scale else return :last_bits
-  if power >= 0 { :nothing } else { :only_underflow }
+  power = scale else return Loss {}
+  Loss { last_bits: false, underflow: power < 0 }
 }
 
 fn Bounds.negated(self) -> Bounds {
@@ -280,12 +277,12 @@ fn Bounds.rounded(self, loss: Loss, precision: Precision) -> Estimate {
     return :unbounded(@exact, :overflow)
   }
 
-  own = rounding_error(@computed, loss, precision)
+  possible = loss.within_range(@computed, precision)
+  own = possible.largest(@computed, precision)
   error = @best_absolute().plus_own(own)
   if not error.total.is_finite() { return :unbounded(@exact, :overflow) }
 
-  can_underflow = @computed.smallest_magnitude() < precision.smallest_normal()
-  relative = @best_relative()?.rounded(own, @exact.smallest_magnitude(), can_underflow, precision)
+  relative = @best_relative()?.rounded(own, @exact.smallest_magnitude(), possible, precision)
   :bounded(Bounds { exact: @exact, computed: Range { low, high }, error, relative })
 }
 
@@ -302,14 +299,4 @@ fn Bounds.best_relative(self) -> Relative? {
   implied = quotient_up(@error.total, smallest)
   if @relative is some(relative) and relative.whole_ratio(smallest) <= implied { return relative }
   Relative.new(@error.resized(implied))
-}
-
-fn rounding_error(values: Range, loss: Loss, precision: Precision) -> F64 {
-  if values.only() is some(value) { return (precision.round(value) - value).abs() }
-  match loss {
-    :nothing => 0.0
-    :only_underflow if values.smallest_magnitude() >= precision.smallest_normal() => 0.0
-    :only_underflow => precision.underflow_error()
-    :last_bits => precision.rounding_error(values.largest_magnitude())
-  }
 }

@@ -29,6 +29,7 @@ test "operations that can't round add nothing" {
   expect error_of(floats(1000, 2000), :subtract, floats(1000, 2000)) == 0.0
   expect error_of(floats(-9, 9), :add, floats(0, 0)) == 0.0
   expect error_of(floats(-4, -4), :multiply, floats(-9, 9)) == 0.0
+  expect error_of(floats(0, 3e-5), :add, floats(0, 3e-5)) == 0.0
   expect error_of(floats(1, 9), :divide, floats(4, 4)) == 0.0
   expect error_of(floats(0, 9), :divide, floats(4, 4)) == F64(1.0).ldexp(-25)  // It can underflow.
 }

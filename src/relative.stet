@@ -5,6 +5,7 @@
 // y' = y(1 + e) + q.
 
 import ./error { Error }
+import ./loss { Loss }
 import ./outward { product_up, quotient_up, root_down, root_up, sum_down, sum_up }
 import ./precision { Precision }
 import ./range { Range }
@@ -100,7 +101,7 @@ pub fn Relative.rounded(
   self,
   own: F64,
   smallest: F64,
-  can_underflow: Bool,
+  loss: Loss,
   precision: Precision,
 ) -> Relative? {
   if own == 0.0 { return self }
@@ -112,7 +113,8 @@ pub fn Relative.rounded(
     return Relative.new(@ratio.plus_own(quotient_up(own, smallest)), @floor)
   }
 
-  underflow = if can_underflow { precision.underflow_error() } else { 0.0 }
+  last_bits = if loss.last_bits { own_ratio } else { 0.0 }
+  underflow = if loss.underflow { precision.underflow_error() } else { 0.0 }
   floor = @floor.resized(product_up(@floor.total, sum_up(1.0, unit)))
-  Relative.new(@ratio.plus_own(own_ratio), floor.plus_own(underflow))
+  Relative.new(@ratio.plus_own(last_bits), floor.plus_own(underflow))
 }

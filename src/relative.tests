@@ -15,7 +15,8 @@ test "each rule reaches the worst case of its operands" {
   expect off_by(0.25).over(off_by(0.2), 1, 1) is some(quotient)
     and quotient.ratio.total.is_near(1.25 / 0.8 - 1.0, 1e-15)
   expect off_by(0.75).sqrt()?.ratio.total == 0.5
-  expect off_by(0.5).rounded(1, 0, false, :bfloat16)?.ratio.total == 1.5 * (1.0 + 1.0 / 256.0) - 1.0
+  expect off_by(0.5).rounded(1, 0, Loss { underflow: false }, :bfloat16)?.ratio.total
+    == 1.5 * (1.0 + 1.0 / 256.0) - 1.0
 }
 
 test "a bound that allows the wrong sign is dropped" {
@@ -116,8 +117,8 @@ test "a rounded bound covers the worst rounding, to the last bit" (seed: u32) {
       exactly(own)
     }
 
-    bound =
-      x.bound.rounded(own, if rng.chance(0.5) { x.truth } else { 0.0 }, can_underflow, precision)
+    loss = Loss { last_bits: not can_underflow or rng.chance(0.5), underflow: can_underflow }
+    bound = x.bound.rounded(own, if rng.chance(0.5) { x.truth } else { 0.0 }, loss, precision)
     expect covers(bound, exactly(x.truth), x.computed.plus(step))
     expect covers(bound, exactly(x.truth), x.computed.minus(step))
   }
