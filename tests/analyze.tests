@@ -75,9 +75,11 @@ test "an exact input needs a float in its range" {
   expect of_x("x", float("x", 1024.1, 1025), :half).error_bound == 0.0
 }
 
-test "an exact input's range isn't narrowed to its floats" {
-  expect of_x("x", float("x", 0.1, 0.7)).range == Range { low: 0.1, high: 0.7 }
-  expect warnings("x", float("x", 0, 1e5), :half) == "possible overflow in x"
+test "an exact input's range is narrowed to its floats" {
+  expect warnings("1 / (x - 1)", float("x", 1.00000001, 2)) == ""
+  expect warnings("1 / sqrt(x)", float("x", 1e-300, 1)) == ""
+  expect warnings("x", float("x", -1e5, 1e5), :half) == ""
+  expect of_x("x", float("x", 1024.4, 1029.6), :half).range == Range { low: 1025, high: 1029 }
 }
 
 test "an exact input is refused only if its range has no float" (seed: u32) {
