@@ -1,7 +1,7 @@
 import random
 import roundoff { Analysis, Formula, Input, Precision, Range, analyze, parse }
-import ./cases { float, pick, real }
-import ./model { float_at_least }
+import ./cases { float, pick, random_formula, random_inputs, real }
+import ./model { float_at_least, float_at_most }
 
 fn of_x(text: Str, x: Input, precision: Precision = :single) -> Analysis {
   analyze(parse(text), [x], precision)
@@ -80,6 +80,21 @@ test "an exact input's range is narrowed to its floats" {
   expect warnings("1 / sqrt(x)", float("x", 1e-300, 1)) == ""
   expect warnings("x", float("x", -1e5, 1e5), :half) == ""
   expect of_x("x", float("x", 1024.4, 1029.6), :half).range == Range { low: 1025, high: 1029 }
+}
+
+test "only the floats in an exact input's range matter, and not its ends" (seed: u32) {
+  var rng = random.new(seed)
+  for _ in 0..40 {
+    precision = pick(edit rng, Precision.all)
+    formula = random_formula(edit rng, rng.below(4))
+    inputs = random_inputs(edit rng, precision)
+    snug = inputs.map(input => {
+      if not input.is_exact { return input }
+      float(input.name, float_at_least(input.low, precision), float_at_most(input.high, precision))
+    })
+
+    expect analyze(formula, inputs, precision) == analyze(formula, snug, precision)
+  }
 }
 
 test "an exact input is refused only if its range has no float" (seed: u32) {
