@@ -21,6 +21,6 @@
 - A formula that's undefined for some inputs is never rewritten into one that's defined there, so `x / x` stays as it is if x may be zero. One that only overflows, or only divides by zero through rounding, can be rewritten.
 - Constants are merged only if the result is exactly an F64.
 - A rewrite has at most four times as many nodes as the original. In a long sum or product, terms are only paired within about eight places of each other.
-- An exact input's ends needn't be floats, and its range isn't narrowed to the floats in it. So an end that rounds to zero or overflows can bring a warning that no float in the range deserves.
+- An exact input's ends needn't be floats. Only the floats between them count, for the range, the warnings and what a rewrite has to equal.
 - A range for a name that the formula doesn't use is checked, and otherwise ignored.
 - An input's name is any text, but only one made of ASCII letters, digits and `_`, not starting with a digit, reads back through `parse`.

@@ -188,7 +188,7 @@ fn Graph.size_of(self, node: Node) -> Int {
 
 fn Graph.estimate_of(self, node: Node) -> Estimate {
   claim every point: Point {
-    if is_in_ranges(point, @inputs) {
+    if is_in_ranges(point, @inputs, @precision) {
       covers(result, float_at(@formula_of(node), point, @precision))
     }
   } by {
@@ -204,7 +204,7 @@ fn Graph.estimate_of(self, node: Node) -> Estimate {
     :number(bits) => Estimate.of_leaf(Range.point(F64.from_bits(bits)), false, @precision)
     :input(name) => {
       input = @inputs.get(name) else panic("a formula's inputs are checked as it's read")
-      Estimate.of_leaf(Range { low: input.low, high: input.high }, input.is_exact, @precision)
+      Estimate.of_leaf(input.range(@precision), input.is_exact, @precision)
     }
     :negation(operand) => @estimate(operand).negated()
     :square_root(operand) => @estimate(operand).sqrt(@precision)

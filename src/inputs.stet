@@ -2,10 +2,17 @@
 
 import ./formula { Formula }
 import ./precision { Precision }
+import ./range { Range }
 
 // An input is any real number from `low` to `high`, inclusive, and rounding it to the precision
 // counts as error. If `is_exact`, it's already a float of that precision.
 pub data Input { name: Text, low: F64, high: F64, is_exact: Bool = false }
+
+// Returns the values that an accepted input can have. An exact one's ends needn't be floats.
+internal fn Input.range(self, precision: Precision) -> Range {
+  if not @is_exact { return Range { low: @low, high: @high } }
+  Range { low: precision.round_up(@low), high: -precision.round_up(-@high) }
+}
 
 pub type Refusal =
   | invalid_range(Text)

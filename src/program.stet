@@ -7,8 +7,11 @@ import ./precision { Precision }
 // A value for each input, before it's rounded to the precision.
 pub type Point = Map<Text, F64>
 
-pub spec fn is_within(point: Point, input: Input) -> Bool {
-  point.get(input.name) is some(value) and value.is_finite() and input.low <= value <= input.high
+pub spec fn is_within(point: Point, input: Input, precision: Precision) -> Bool {
+  point.get(input.name) is some(value)
+    and value.is_finite()
+    and input.low <= value <= input.high
+    and (not input.is_exact or precision.round(value) == value)
 }
 
 // Returns none if any step gives an infinity or a NaN, as it does if it overflows, divides by zero
@@ -40,7 +43,7 @@ spec fn rounded(value: F64, precision: Precision) -> F64? {
 // Whether a program gets a finite answer, with no trouble on the way, for all inputs in range.
 pub spec fn is_safe(formula: Formula, inputs: [Input], precision: Precision) -> Bool {
   every point: Point {
-    if every input in inputs { is_within(point, input) } {
+    if every input in inputs { is_within(point, input, precision) } {
       float_at(formula, point, precision) is not none
     }
   }

@@ -68,8 +68,8 @@ proof fn subtrees_rebuild(formula: Formula, before: [Formula]) {
   }
 }
 
-spec fn is_in_ranges(point: Point, ranges: Map<Text, Input>) -> Bool {
-  every name, input in ranges { name == input.name and is_within(point, input) }
+spec fn is_in_ranges(point: Point, ranges: Map<Text, Input>, precision: Precision) -> Bool {
+  every name, input in ranges { name == input.name and is_within(point, input, precision) }
 }
 
 // A bounded node's float is never missing, and is in its range.
@@ -79,14 +79,14 @@ spec fn covers(estimate: Estimate, float: F64?) -> Bool {
 
 spec fn Entry.covers_every_point(self, ranges: Map<Text, Input>, precision: Precision) -> Bool {
   every point: Point {
-    if is_in_ranges(point, ranges) {
+    if is_in_ranges(point, ranges, precision) {
       covers(@estimate, float_at(@formula.value, point, precision))
     }
   }
 }
 
 proof fn covers_point(graph: Graph, id: Id, point: Point) {
-  require Int(id) < graph.entries.size, is_in_ranges(point, graph.inputs)
+  require Int(id) < graph.entries.size, is_in_ranges(point, graph.inputs, graph.precision)
 
   spec entry = graph.entries[id]
 
