@@ -1,15 +1,30 @@
 // The ranges that a caller gives for a formula's inputs, and the reasons for refusing them.
 
 import ./formula { Formula }
-import ./precision { Precision }
+import ./precision { Precision, round_up_skips_nothing }
 import ./range { Range }
 
 // An input is any real number from `low` to `high`, inclusive, and rounding it to the precision
 // counts as error. If `is_exact`, it's already a float of that precision.
 pub data Input { name: Text, low: F64, high: F64, is_exact: Bool = false }
 
+pub spec fn Input.allows(self, value: F64, precision: Precision) -> Bool {
+  value.is_finite()
+    and @low <= value <= @high
+    and (not @is_exact or precision.round(value) == value)
+}
+
 // Returns the values that an accepted input can have. An exact one's ends needn't be floats.
 internal fn Input.range(self, precision: Precision) -> Range {
+  claim every value: F64 {
+    if @allows(value, precision) { result.holds(value) }
+  } by {
+    if @is_exact {
+      round_up_skips_nothing(precision, @low, value)
+      round_up_skips_nothing(precision, -@high, -value)
+    }
+  }
+
   if not @is_exact { return Range { low: @low, high: @high } }
   Range { low: precision.round_up(@low), high: -precision.round_up(-@high) }
 }

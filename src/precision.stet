@@ -48,28 +48,75 @@ fn Precision.round_magnitude(self, magnitude: F64) -> F64 {
 }
 
 fn Precision.round_subnormal(self, magnitude: F64) -> F64 {
-  // Just above this, F64s are as far apart as the format's subnormal numbers.
-  offset = power_of_two(54 - @bits - @max_exponent)
-  magnitude + offset - offset
+  magnitude + @subnormal_offset() - @subnormal_offset()
 }
 
 // Drops the extra bits, after adding half of the last place that's kept, or just under half if that
 // place is even. A carry goes on into the exponent.
 fn Precision.round_normal(self, magnitude: F64) -> F64 {
-  extra = 53 - @bits
-  mask = (u64(1) << extra) - 1
-  half = (mask + ((magnitude.bits() >> extra) & 1)) >> 1
-  F64.from_bits((magnitude.bits() + half) & ~mask)
+  half = (@extra_bits() + ((magnitude.bits() >> (53 - @bits)) & 1)) >> 1
+  F64.from_bits((magnitude.bits() + half) & ~@extra_bits())
 }
 
 // Returns the least number in the format that's at least `value`, or infinity if there's none.
 pub fn Precision.round_up(self, value: F64) -> F64 {
   claim never panics
 
-  exponent = @spacing_exponent(value)
-  rounded = value.ldexp(-exponent).ceil().ldexp(exponent)
-  if rounded > @largest() { F64.infinity() } else { max(rounded, -@largest()) }
+  if self is :double or not value.is_finite() { return value }
+  if value < 0.0 { return -min(@magnitude_at_most(value.abs()), @largest()) }
+  rounded = @magnitude_at_least(value.abs())
+  if rounded > @largest() { F64.infinity() } else { rounded }
 }
+
+// The analysis relies on this when it narrows an exact input's range.
+pub proof fn round_up_skips_nothing(precision: Precision, value: F64, float: F64) {
+  require value.is_finite(), float.is_finite(), precision.round(float) == float, value <= float
+
+  claim precision.round_up(value) <= float
+
+  if precision is :double { return }
+  edge_stays(precision)
+  is_kept(precision, float)
+  if value >= 0.0 {
+    none_skipped_above(precision, value.abs(), float.abs())
+  } else if float < 0.0 {
+    none_skipped_below(precision, value.abs(), float.abs())
+  } else {
+    none_skipped_below(precision, value.abs(), 0.0)
+  }
+}
+
+fn Precision.magnitude_at_least(self, magnitude: F64) -> F64 {
+  if magnitude >= @smallest_normal() { return @normal_at_least(magnitude) }
+  nearest = @round_subnormal(magnitude)
+  if nearest >= magnitude { return nearest }
+  next_above(magnitude + @subnormal_offset()) - @subnormal_offset()
+}
+
+fn Precision.magnitude_at_most(self, magnitude: F64) -> F64 {
+  if magnitude >= @smallest_normal() { return @normal_at_most(magnitude) }
+  nearest = @round_subnormal(magnitude)
+  if nearest <= magnitude { return nearest }
+  next_below(magnitude + @subnormal_offset()) - @subnormal_offset()
+}
+
+fn Precision.normal_at_least(self, magnitude: F64) -> F64 {
+  F64.from_bits((magnitude.bits() + @extra_bits()) & ~@extra_bits())
+}
+
+fn Precision.normal_at_most(self, magnitude: F64) -> F64 {
+  F64.from_bits(magnitude.bits() & ~@extra_bits())
+}
+
+// The prover can follow these, and not `nextafter`.
+fn next_above(positive: F64) -> F64 { F64.from_bits(positive.bits() + 1) }
+fn next_below(positive: F64) -> F64 { F64.from_bits(positive.bits() - 1) }
+
+// The bits of an F64 that a normal number of the format doesn't have.
+fn Precision.extra_bits(self) -> u64 { (u64(1) << (53 - @bits)) - 1 }
+
+// Just above this, F64s are as far apart as the format's subnormal numbers.
+fn Precision.subnormal_offset(self) -> F64 { power_of_two(54 - @bits - @max_exponent) }
 
 // Returns the most that rounding can move a real number that's no larger than `magnitude`, and that
 // doesn't overflow.

@@ -1,5 +1,6 @@
 import half { BF16, F16 }
 import random
+import ../tests/model { float_at_least, narrowed }
 import ./exact { awkward_float }
 
 test "rounding agrees with the machine's formats, and stays within its error" (seed: u32) {
@@ -37,6 +38,34 @@ fn expect_rounding(precision: Precision, value: F64, reference: fn(F64) -> F64) 
   if rounded.is_finite() {
     expect (rounded - value).abs() <= precision.rounding_error(value.abs())
   }
+}
+
+test "rounding up gives the least float that isn't smaller" (seed: u32) {
+  var rng = random.new(seed)
+  for _ in 0..200 {
+    precision = Precision.all[rng.below(Precision.all.size)]
+    top = precision.max_exponent
+    exponent = if rng.chance(0.5) {
+      rng.between(-top, top)
+    } else {
+      2 - top - rng.below(precision.bits + 2)
+    }
+
+    float = narrowed(F64(rng.between(-64, 64)).ldexp(exponent - 6), precision)
+    for value in [
+      float,
+      float.nextafter(F64.infinity()),
+      float.nextafter(-F64.infinity()),
+      float * rng.float(),
+    ] {
+      expect precision.round_up(value) == float_at_least(value, precision)
+    }
+  }
+}
+
+test "rounding up stops at the ends of a format" {
+  expect Precision.half.round_up(65504.01) == F64.infinity()
+  expect Precision.half.round_up(-F64.max_value()) == -65504.0
 }
 
 test "overflow starts halfway past the largest number" {

@@ -8,10 +8,7 @@ import ./precision { Precision }
 pub type Point = Map<Text, F64>
 
 pub spec fn is_within(point: Point, input: Input, precision: Precision) -> Bool {
-  point.get(input.name) is some(value)
-    and value.is_finite()
-    and input.low <= value <= input.high
-    and (not input.is_exact or precision.round(value) == value)
+  point.get(input.name) is some(value) and input.allows(value, precision)
 }
 
 // Returns none if any step gives an infinity or a NaN, as it does if it overflows, divides by zero
