@@ -36,7 +36,7 @@ fn expect_rounding(precision: Precision, value: F64, reference: fn(F64) -> F64) 
   rounded = reference(value)
   expect precision.round(value) == rounded
   if rounded.is_finite() {
-    expect (rounded - value).abs() <= precision.rounding_error(value.abs())
+    expect (rounded - value).abs() <= precision.rounding_error(value)
   }
 }
 
@@ -76,6 +76,7 @@ test "overflow starts halfway past the largest number" {
 test "the rounding error is half of the widest spacing in reach" {
   expect Precision.half.rounding_error(2048.0) == 0.5
   expect Precision.half.rounding_error(2049.0) == 1.0
+  expect Precision.half.rounding_error(-2049.0) == 1.0
   expect Precision.half.rounding_error(1e-6) == F64(1.0).ldexp(-25)
   expect Precision.half.rounding_error(1e-9) == 1e-9
   expect Precision.double.rounding_error(0.0) == 0.0
