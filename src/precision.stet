@@ -118,9 +118,11 @@ fn Precision.extra_bits(self) -> u64 { (u64(1) << (53 - @bits)) - 1 }
 // Just above this, F64s are as far apart as the format's subnormal numbers.
 fn Precision.subnormal_offset(self) -> F64 { power_of_two(54 - @bits - @max_exponent) }
 
-// Returns the most that rounding can move a real number that's no larger than `magnitude`, and that
-// doesn't overflow.
-pub fn Precision.rounding_error(self, magnitude: F64) -> F64 {
+// Returns the most that rounding can move a real number that's no farther from zero than `value`,
+// and that doesn't overflow.
+pub fn Precision.rounding_error(self, value: F64) -> F64 {
+  magnitude = value.abs()
+
   // A power of two doesn't move at all, so it's the spacing just below it that matters.
   half_spacing = F64(1.0).ldexp(@spacing_exponent(magnitude.nextafter(0.0)) - 1)
 
