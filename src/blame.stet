@@ -39,7 +39,7 @@ pub fn rank(graph: Graph, root: Id) -> List<Blame> {
   var shares = ShareTable.filled(graph.entries, no_shares), blame = List<Blame>()
   shares[root][Int(Measure.absolute)] = 1.0
   for id: Id, entry in reverse graph.entries {
-    :bounded(bounds) = entry.estimate else continue
+    :bounded(bounds) = entry.estimate else panic("a bounded root has bounded parts")
     [absolute_share, ratio_share, floor_share] = shares[id]
     var share = pass_down(edit shares, entry.node, bounds.error, absolute_share)
     if bounds.relative is some(relative) {
