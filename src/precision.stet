@@ -80,8 +80,10 @@ pub proof fn round_up_skips_nothing(precision: Precision, value: F64, float: F64
   if value >= 0.0 {
     none_skipped_above(precision, value.abs(), float.abs())
   } else if float < 0.0 {
+    // Rounding a negative number up rounds its magnitude down.
     none_skipped_below(precision, value.abs(), float.abs())
   } else {
+    // It doesn't go past zero, either.
     none_skipped_below(precision, value.abs(), 0.0)
   }
 }
