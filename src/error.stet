@@ -1,6 +1,5 @@
 // A bound on a node's error, which remembers where the error came from.
 
-import arrays
 import ./outward { sum_up }
 
 // A node has an absolute bound, and may have a relative one, which is a ratio and a floor.
@@ -49,5 +48,8 @@ pub fn Error.plus(self, other: Error) -> Error {
 pub fn Error.resized(self, total: F64) -> Error { Error { ..self, total } }
 
 fn mixed(a: Shares, a_weight: F64, b: Shares, b_weight: F64) -> Shares {
-  arrays.filled_by(at => a[at] * a_weight + b[at] * b_weight)
+  var mix = no_shares
+  for at in 0..mix.size { mix[at] = a[at] * a_weight + b[at] * b_weight }
+
+  mix
 }
