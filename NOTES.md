@@ -1,22 +1,23 @@
 # Notes
 
 ## Open questions
-- **Is an input already a float?** The spec doesn't say. By default an input is any real number in its range, and rounding it to the precision counts as error, because that bound holds under either reading. `is_exact` says that it's already a float.
-- **Is the constant 0.1 one tenth?** Here it's the F64 that a program would hold for it, so it has no error in double precision. One tenth is `1 / 10`. Likewise, `1e-999` is 0.
-- **Is a subtraction to blame for what it cancels?** Here a share goes to the operation whose rounding made the error. Subtracting nearly equal numbers is itself exact, so the blame falls on whatever rounded its operands.
-- **Where in a wide range is the blame measured?** Here each term of a sum counts for the most that it matters anywhere. So in `sqrt(x + y)`, with x from 0 to 1 and y from 0 to 1e-10, y gets as much blame as x, though it hardly matters where the error is largest. Splitting the ranges would show that, and remove many false warnings, at the cost of many analyses for each call.
-- **Should a part that's reused cost only once?** The spec says a tree, so here it's read each time it occurs. 24 steps of Newton's method, built in a loop, take about 5 seconds and 4 GB, and each further step doubles that. Avoiding it would take named intermediate values in `Formula`.
-- **Should a name that `parse` can't read be refused?** Here an input's name is any text, but only one made of ASCII letters, digits and `_`, not starting with a digit, reads back. So twice an input named `a + b` prints as `a + b * 2`. Refusing such names would also refuse `v[0]` and `θ`.
+None.
 
 ## Rules that always hold
+The first six hold for the close analysis and search too.
 1. For inputs within their ranges, the true error never exceeds the reported bound, and the true value is in the reported range.
 2. If a formula can overflow, divide by zero or take the root of a negative number, I get a warning, and no finite bound. With no warning, the bound is finite.
 3. A rewrite has the same mathematical value as my formula, everywhere in my ranges.
 4. A rewrite's bound is strictly smaller than my formula's.
 5. The blame accounts for the whole bound, with the largest share first.
 6. A range or a constant that makes no sense is refused, and never gets a bound.
+7. Every combination of inputs that my ranges allow lies in some piece, and its true error is within that piece's bound.
+8. The bad input's true error is at least the number reported, and no input's relative error exceeds the relative bound.
+9. Raising the limit on pieces never loosens the bound or widens the range, and the same call always gives the same answer.
 
 ## Other rules
+- Blame goes to the operation whose rounding made the error. Subtracting nearly equal numbers is itself exact, so the blame falls on whatever rounded its operands.
+- An input's name is any text, but only one made of ASCII letters, digits and `_`, not starting with a digit, reads back. So twice an input named `a + b` prints as `a + b * 2`.
 - A part that occurs several times gets one warning, and one entry in the blame for all its occurrences. Equal shares are listed in the order of calculation.
 - There's no blame when the bound is zero or infinite.
 - A warning names the operation where the trouble starts. Operations above it may have trouble of their own that only shows once that's mended.
@@ -26,3 +27,12 @@
 - A rewrite has at most four times as many nodes as the original. In a long sum or product, terms are only paired within about eight places of each other.
 - An exact input's ends needn't be floats. Only the floats between them count, for the range, the warnings and what a rewrite has to equal.
 - A range for a name that the formula doesn't use is checked, and otherwise ignored.
+
+In a close analysis or search:
+- A limit below 1 is refused. There's at least one piece and no more than the limit, with the largest bound first.
+- With a limit of 1, the range, bound, blame and warnings are those of the plain analysis.
+- A piece has a range for every input, within mine. An exact input has a float in every piece, and the gaps between its floats needn't be covered. An input that the formula doesn't use is never cut.
+- The bound is the largest of the pieces', the warnings are those that some piece still has, each once, and the blame is measured in the first piece.
+- There's no relative bound if there's a warning, the true value may be zero, or no finite one is found.
+- There's a bad input exactly when there's no warning. It has an allowed value for every input.
+- A rewrite is offered only if its close bound is strictly smaller than my formula's at that limit. If the plain search's rewrite would qualify, one at least as good is offered.
