@@ -5,10 +5,12 @@ pub module
 import scan
 import ./src/analysis as analyses
 import ./src/blame
+import ./src/close
 import ./src/estimate
 import ./src/formula as formulas
 import ./src/inputs as input_ranges
 import ./src/parser
+import ./src/pieces
 import ./src/precision as precisions
 import ./src/program
 import ./src/range
@@ -26,6 +28,8 @@ pub type Blame = blame.Blame
 pub type Warning = analyses.Warning
 pub type Hazard = estimate.Hazard
 pub type Rewrite = search.Rewrite
+pub type CloseAnalysis = close.CloseAnalysis
+pub type Piece = pieces.Piece
 
 // Reads a formula made of numbers, names, + - * /, parentheses and sqrt(…).
 pub fn parse(text: Str) -> Formula fails ParseError { parser.parse(text) }
@@ -54,4 +58,15 @@ pub fn improve(formula: Formula, inputs: [Input], precision: Precision) -> Rewri
   }
 
   search.improve(formula, inputs, precision)
+}
+
+// Cuts the ranges into at most `max_pieces` pieces, and analyzes each. That tightens the bound and
+// clears false warnings, above all where a name occurs twice over a wide range.
+pub fn analyze_closely(
+  formula: Formula,
+  inputs: [Input],
+  precision: Precision,
+  max_pieces: Int,
+) -> CloseAnalysis fails Refusal {
+  close.analyze_closely(formula, inputs, precision, max_pieces)
 }

@@ -52,7 +52,7 @@ pub fn analyze(formula: Formula, inputs: [Input], precision: Precision) -> Analy
   }
 }
 
-fn warnings_in(graph: Graph) -> List<Warning> {
+pub fn warnings_in(graph: Graph) -> List<Warning> {
   claim result.is_empty() == not has_hazard(graph.entries)
 
   graph.entries.filter_map(entry => {

@@ -35,6 +35,7 @@ pub type Refusal =
   | duplicate_input(Text)
   | missing_input(Text)
   | invalid_number
+  | invalid_limit
 
 pub Refusal is Shown {
   fn text(self) -> Text {
@@ -44,6 +45,7 @@ pub Refusal is Shown {
       :duplicate_input(name) => "{name} has more than one range"
       :missing_input(name) => "{name} has no range"
       :invalid_number => "a constant is infinite or NaN"
+      :invalid_limit => "the limit on pieces has to be at least 1"
     }
   }
 }

@@ -8,7 +8,7 @@ import ./cases {
 import ./model { Sample, computed_value, true_value }
 
 // Says which promise the analysis breaks at this point, if any.
-fn broken_promise(
+pub fn broken_promise(
   analysis: Analysis,
   formula: Formula,
   point: Map<Text, Sample>,

@@ -1,0 +1,116 @@
+// Divides the inputs' ranges into pieces, by cutting the worst piece in two, again and again.
+//
+// The limit only says when to stop, and no half gets a larger bound than the piece that it came
+// from. That's why raising the limit never loosens the bound.
+
+import ./analysis { Warning, warnings_in }
+import ./cut
+import ./formula { Formula }
+import ./graph { Graph }
+import ./inputs { Input }
+import ./precision { Precision }
+import ./range { Range }
+
+pub data Piece {
+  // A range for each of the caller's inputs, in the caller's order.
+  inputs: List<Input>,
+  // The most that the error can be in these ranges. It's infinite if there's a warning.
+  error_bound: F64,
+  warnings: List<Warning>,
+}
+
+// A piece, and what else is known about it.
+pub data Cell {
+  piece: Piece,
+  // Holds the formula's true value. It's none if that may be undefined.
+  range: Range?,
+  // Where in the formula's graph each of the piece's warnings arises.
+  warning_nodes: List<Int>,
+  // The positions of the inputs that are worth trying to cut.
+  suspects: List<Int>,
+}
+
+type Problem { formula: Formula, inputs: [Input], precision: Precision }
+
+// A cell that's waiting to be cut. `setbacks` counts the cuts that led to it and helped neither
+// half. Without that, a region where a warning is real would take the pieces that others need.
+type Turn { at: Int, error_bound: F64, setbacks: Int }
+
+fn comes_first(a: Turn, b: Turn) -> Bool {
+  (-a.error_bound, a.setbacks, a.at) < (-b.error_bound, b.setbacks, b.at)
+}
+
+// Returns cells that cover the ranges, with the largest bound first.
+pub fn divide(formula: Formula, inputs: [Input], precision: Precision, limit: Int) -> List<Cell> {
+  require limit >= 1
+
+  problem = Problem { formula, inputs, precision }
+  var cells: List<Cell> = [problem.cell(inputs)], queue = Heap<Turn>()
+  queue.push(Turn { at: 0, error_bound: cells[0].piece.error_bound, setbacks: 0 }, comes_first)
+  while cells.size < limit and queue.pop(comes_first) is some(turn) and turn.error_bound > 0.0 {
+    (lower, upper) = problem.best_cut(cells[turn.at]) else continue
+    has_helped = min(lower.piece.error_bound, upper.piece.error_bound) < turn.error_bound
+    setbacks = turn.setbacks + if has_helped { 0 } else { 1 }
+    cells[turn.at] = lower
+    cells.push(upper)
+    for at in [turn.at, cells.size - 1] {
+      queue.push(Turn { at, error_bound: cells[at].piece.error_bound, setbacks }, comes_first)
+    }
+  }
+
+  cells.sort_by(cell => -cell.piece.error_bound)
+  cells
+}
+
+fn Problem.cell(self, take ranges: List<Input>) -> Cell {
+  (graph, root) = Graph.of(@formula, ranges, @precision)
+  estimate = graph.estimate(root)
+  var warning_nodes = List<Int>(), suspects = List<Int>()
+  for at, entry in graph.entries {
+    if entry.estimate is :unbounded(_, some(_)) { warning_nodes.push(at) }
+    if entry.node is :input(name) {
+      suspects.push(ranges.find_where(input => input.name == name) else panic("it was checked"))
+    }
+  }
+
+  Cell {
+    piece: Piece { inputs: ranges, error_bound: estimate.error(), warnings: warnings_in(graph) },
+    range: estimate.exact(),
+    warning_nodes,
+    suspects,
+  }
+}
+
+// Tries cutting each suspect, and returns the halves with the smallest bounds.
+fn Problem.best_cut(self, cell: Cell) -> (Cell, Cell)? {
+  var best: (Cell, Cell)? = none
+  for at in cell.suspects {
+    halves = @cut(cell, at) else continue
+    if best is some(so_far) and cost(so_far) <= cost(halves) { continue }
+    best = halves
+  }
+
+  best
+}
+
+fn cost(halves: (Cell, Cell)) -> (F64, F64) {
+  (lower, upper) = (halves.0.piece.error_bound, halves.1.piece.error_bound)
+  (max(lower, upper), min(lower, upper))
+}
+
+fn Problem.cut(self, cell: Cell, at: Int) -> (Cell, Cell)? {
+  whole = @inputs[at].range(@precision)
+  (lower, upper) = try cut.halves(cell.piece.inputs[at], whole, @precision)
+  (try @half(cell, at, lower), try @half(cell, at, upper))
+}
+
+// The analysis picks among forms of bound as it goes, so a narrower range can get a looser one. The
+// half then keeps its parent's. But if its own overflows, it has no blame, so this returns none.
+fn Problem.half(self, parent: Cell, at: Int, input: Input) -> Cell? {
+  var ranges = parent.piece.inputs
+  ranges[at] = input
+  var half = @cell(ranges) catch _ { panic("each half of an accepted range is acceptable") }
+  if parent.piece.warnings.is_empty() and not half.piece.warnings.is_empty() { return none }
+  half.piece.error_bound = min(half.piece.error_bound, parent.piece.error_bound)
+  half
+}

@@ -1,0 +1,84 @@
+import roundoff { CloseAnalysis, Input, Precision, analyze, analyze_closely, parse }
+import ./cases { float, real }
+
+fn closely(text: Str, inputs: [Input], precision: Precision, limit: Int = 1000) -> CloseAnalysis {
+  analyze_closely(parse(text), inputs, precision, limit)
+}
+
+fn warnings(close: CloseAnalysis) -> Text { close.warnings.map(warning => "{warning}").join("; ") }
+
+test "two resistors in parallel get a bound that's near their worst error" {
+  inputs = [real("a", 1, 1e6), real("b", 1, 1e6)]
+  close = closely("a * b / (a + b)", inputs, :single)
+  expect close.warnings.is_empty() and 0.06 < close.error_bound < 0.5
+
+  whole = closely("a * b / (a + b)", inputs, :single, 1)
+  expect whole.pieces.size == 1 and 164_000.0 < whole.error_bound < 166_000.0
+}
+
+test "a limit below 1 is refused, and so is whatever the plain analysis refuses" {
+  expect closely("x", [real("x", 1, 2)], :single, each(0, -1, Int.min_value())) fails :invalid_limit
+  expect closely("x", [real("x", 2, 1)], :single) fails :invalid_range("x")
+  expect closely("x", [real("x", 1, 2), real("z", 2, 1)], :single) fails :invalid_range("z")
+  expect closely("x", [real("x", 1, 2), real("x", 1, 2)], :single) fails :duplicate_input("x")
+  expect closely("x", [float("x", 0.1, 0.1)], :single) fails :no_exact_value("x")
+  expect closely("x + y", [real("x", 1, 2)], :single) fails :missing_input("y")
+  expect analyze_closely(:number(F64.nan()), [], :single, 1) fails :invalid_number
+}
+
+test "a fraction of a sum gets a tight bound, and an unused input is never cut" {
+  inputs = [real("x", 0.001, 1000), real("y", 0.001, 1000), real("z", 0, 1)]
+  close = closely("x / (x + y)", inputs, :single)
+  expect 7e-8 < close.error_bound < 1e-6
+  expect close.pieces.all(piece => piece.inputs[2] == real("z", 0, 1))
+}
+
+test "false warnings are cleared" {
+  expect closely("1 / (x * x - x + 1)", [real("x", 0, 2)], :double).error_bound < 2e-15
+  expect closely("sqrt(x - x * x)", [real("x", 0.1, 0.9)], :double).error_bound < 2e-15
+
+  s = "(a + b + c) / 2"
+  sides = ["a", "b", "c"].map(name => real(name, 3, 5))
+  heron = closely("sqrt({s} * ({s} - a) * ({s} - b) * ({s} - c))", sides, :double)
+  expect heron.warnings.is_empty() and heron.error_bound < 1e-13
+}
+
+test "a real warning stays, and the pieces show where it is" {
+  close = closely("1 / (x - 1)", [real("x", 0, 3)], :single)
+  expect warnings(close) == "possible division by zero in 1 / (x - 1)"
+  expect close.error_bound == F64.infinity() and close.range is none and close.blame.is_empty()
+
+  warned = close.pieces.filter(piece => not piece.warnings.is_empty()).map(piece => piece.inputs[0])
+  expect warned.all(x => 0.99 < x.low and x.high < 1.01) and warned.any(x => x.low <= 1.0 <= x.high)
+}
+
+test "warnings from different pieces are each listed once, in the order of calculation" {
+  close = closely("1 / (x - 2) + sqrt(x) + 1 / (x - 2)", [real("x", -1, 3)], :single, 50)
+  expect warnings(close)
+    == "possible division by zero in 1 / (x - 2); "
+      + "possible square root of a negative number in sqrt(x)"
+}
+
+test "a zero between two floats is no trouble for an exact input" {
+  text = "1 / (x - 1.5 - 0.00048828125)"
+  close = closely(text, [float("x", 1, 2)], :half)
+  expect close.warnings.is_empty()
+  expect close.range is some(range) and range.has(-2048) and range.has(2048)
+  expect closely(text, [real("x", 1, 2)], :half).warnings.map(warning => warning.hazard)
+    == [:zero_divisor]
+}
+
+test "the blame is measured where the bound is largest" {
+  inputs = [real("x", 0, 1), real("y", 0, 1e-10)]
+  close = closely("sqrt(x + y)", inputs, :single)
+  expect close.blame.filter(blame => blame.part == :input("y")).sum(blame => blame.share) < 0.01
+  expect close.blame == analyze(parse("sqrt(x + y)"), close.pieces[0].inputs, :single).blame
+}
+
+test "cutting stops when it can't help, whatever the limit" {
+  limit = Int.max_value()
+  expect closely("x / 3", [real("x", 1, 1)], :double, limit).pieces.size == 1
+  expect closely("1 / 3", [real("x", 1, 2)], :double, limit).pieces.size == 1
+  expect closely("x * 2", [float("x", 1, 2)], :double, limit).pieces.size == 1
+  expect closely("x / 7", [float("x", 1025, 1028)], :half, limit).pieces.size == 4
+}

@@ -1,0 +1,119 @@
+import half
+import random { Rng }
+import roundoff { Analysis, CloseAnalysis, Formula, Input, Piece, Precision }
+import roundoff { analyze, analyze_closely, parse }
+import ../src/exact { awkward_float }
+import ./cases { float, names, pick, random_formula, random_inputs, random_point }
+import ./model { Sample, float_at_least }
+import ./soundness { broken_promise }
+
+data Case { formula: Formula, inputs: List<Input>, precision: Precision }
+
+// Some have ranges that reach across most of an F64's powers of two.
+fn random_case(edit rng: Rng) -> Case {
+  is_vast = rng.chance(0.2)
+  precision = if is_vast { Precision.double } else { pick(edit rng, Precision.all) }
+  inputs = if is_vast {
+    names.map(name => {
+      ends = [awkward_float(edit rng), awkward_float(edit rng)].sorted()
+      Input { name, low: ends[0], high: ends[1], is_exact: rng.chance(0.5) }
+    })
+  } else {
+    random_inputs(edit rng, precision)
+  }
+
+  Case { formula: random_formula(edit rng, rng.between(1, 7)), inputs, precision }
+}
+
+fn Case.closely(self, limit: Int) -> CloseAnalysis {
+  analyze_closely(@formula, @inputs, @precision, limit)
+}
+
+fn holds(piece: Piece, point: Map<Text, Sample>) -> Bool {
+  piece.inputs.all(input => {
+    value = point[input.name].exact
+    value.is_at_least(input.low) and value.is_at_most(input.high)
+  })
+}
+
+test "every input is in some piece, and its error is within that piece's bound" (seed: u32) {
+  var rng = random.new(seed)
+  for _ in 0..8 {
+    case = random_case(edit rng)
+    close = case.closely(rng.between(1, 30))
+    for _ in 0..8 {
+      // A narrow piece is where the trouble is, and a point from the whole ranges would miss it.
+      around = if rng.chance(0.5) { case.inputs } else { pick(edit rng, close.pieces).inputs }
+      point = random_point(edit rng, around, case.precision)
+      pieces = close.pieces.filter(piece => holds(piece, point))
+      expect not pieces.is_empty()
+      for Piece { error_bound, warnings, .. } in pieces {
+        analysis = Analysis { range: close.range, error_bound, blame: [], warnings }
+        expect broken_promise(analysis, case.formula, point, case.precision) is none
+      }
+    }
+  }
+}
+
+test "each float of an exact input is in just one piece" {
+  close = analyze_closely(parse("x / (x * x + 0.001)"), [float("x", -1, 1)], :half, each(7, 200))
+  for bits in 0..=half.F16.from_f64(1.0).bits() {
+    size = F64(half.F16.from_bits(bits).to_f32())
+    for x in [size, -size] {
+      expect close.pieces.count(piece => piece.inputs[0].low <= x <= piece.inputs[0].high) == 1
+    }
+  }
+}
+
+test "the pieces are within the ranges, and the report sums them up" (seed: u32) {
+  var rng = random.new(seed)
+  for _ in 0..8 {
+    case = random_case(edit rng)
+    limit = rng.between(1, 30)
+    close = case.closely(limit)
+    expect close == case.closely(limit) and 1 <= close.pieces.size <= limit
+    for piece in close.pieces {
+      expect piece.inputs.size == case.inputs.size
+      for at, input in piece.inputs {
+        given = case.inputs[at]
+        expect input.name == given.name and input.is_exact == given.is_exact
+        expect given.low <= input.low <= input.high <= given.high
+        expect not input.is_exact or float_at_least(input.low, case.precision) <= input.high
+        expect input == given or case.formula.parts().has(:input(input.name))
+      }
+    }
+
+    bounds = close.pieces.map(piece => piece.error_bound)
+    expect bounds.reversed().is_sorted() and close.error_bound == bounds[0]
+    expect close.error_bound.is_finite() == close.warnings.is_empty()
+
+    warnings = close.pieces.flat_map(piece => piece.warnings)
+    expect warnings.all(warning => close.warnings.count(other => other == warning) == 1)
+    expect close.warnings.all(warning => warnings.has(warning))
+
+    expect close.blame == analyze(case.formula, close.pieces[0].inputs, case.precision).blame
+    whole = if 0.0 < close.error_bound < F64.infinity() { 1.0 } else { 0.0 }
+    expect (close.blame.sum(blame => blame.share) - whole).abs() < 1e-12
+  }
+}
+
+test "one piece gives the plain analysis, and more never give a worse one" (seed: u32) {
+  var rng = random.new(seed)
+  for _ in 0..4 {
+    case = random_case(edit rng)
+    var before = case.closely(1)
+    CloseAnalysis { range, error_bound, blame, warnings, .. } = before
+    expect Analysis { range, error_bound, blame, warnings }
+      == analyze(case.formula, case.inputs, case.precision)
+
+    for limit in [2, 3, 4, 5, 6, 7, 8, 20, 21] {
+      after = case.closely(limit)
+      expect after.error_bound <= before.error_bound
+      if before.range is some(wide) {
+        expect after.range is some(narrow) and wide.low <= narrow.low and narrow.high <= wide.high
+      }
+
+      before = after
+    }
+  }
+}
