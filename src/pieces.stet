@@ -10,6 +10,7 @@ import ./graph { Graph }
 import ./inputs { Input }
 import ./precision { Precision }
 import ./range { Range }
+import ./suspects
 
 pub data Piece {
   // A range for each of the caller's inputs, in the caller's order.
@@ -26,11 +27,14 @@ pub data Cell {
   range: Range?,
   // Where in the formula's graph each of the piece's warnings arises.
   warning_nodes: List<Int>,
-  // The positions of the inputs that are worth trying to cut.
+  // The positions of the inputs that the formula uses, with the most promising to cut first.
   suspects: List<Int>,
 }
 
-type Problem { formula: Formula, inputs: [Input], precision: Precision }
+const max_tries = 3
+
+// `positions` says where each name is in `inputs`.
+type Problem { formula: Formula, inputs: [Input], precision: Precision, positions: Map<Text, Int> }
 
 // A cell that's waiting to be cut. `setbacks` counts the cuts that led to it and helped neither
 // half. Without that, a region where a warning is real would take the pieces that others need.
@@ -44,7 +48,10 @@ fn comes_first(a: Turn, b: Turn) -> Bool {
 pub fn divide(formula: Formula, inputs: [Input], precision: Precision, limit: Int) -> List<Cell> {
   require limit >= 1
 
-  problem = Problem { formula, inputs, precision }
+  var positions = Map<Text, Int>()
+  for at, input in inputs { positions[input.name] = at }
+
+  problem = Problem { formula, inputs, precision, positions }
   var cells: List<Cell> = [problem.cell(inputs)], queue = Heap<Turn>()
   queue.push(Turn { at: 0, error_bound: cells[0].piece.error_bound, setbacks: 0 }, comes_first)
   while cells.size < limit and queue.pop(comes_first) is some(turn) and turn.error_bound > 0.0 {
@@ -65,37 +72,39 @@ pub fn divide(formula: Formula, inputs: [Input], precision: Precision, limit: In
 fn Problem.cell(self, take ranges: List<Input>) -> Cell {
   (graph, root) = Graph.of(@formula, ranges, @precision)
   estimate = graph.estimate(root)
-  var warning_nodes = List<Int>(), suspects = List<Int>()
+  var warning_nodes = List<Int>()
   for at, entry in graph.entries {
     if entry.estimate is :unbounded(_, some(_)) { warning_nodes.push(at) }
-    if entry.node is :input(name) {
-      suspects.push(ranges.find_where(input => input.name == name) else panic("it was checked"))
-    }
   }
 
   Cell {
     piece: Piece { inputs: ranges, error_bound: estimate.error(), warnings: warnings_in(graph) },
     range: estimate.exact(),
     warning_nodes,
-    suspects,
+    suspects: suspects.ranked(graph, root).map(name => @positions[name]),
   }
 }
 
-// Tries cutting each suspect, and returns the halves with the smallest bounds.
+// Tries cutting a few suspects, and returns the halves whose bounds add up to the least. Going by
+// the larger bound would stall, where only cuts of two inputs together can lower it.
 fn Problem.best_cut(self, cell: Cell) -> (Cell, Cell)? {
-  var best: (Cell, Cell)? = none
+  var best: (Cell, Cell)? = none, tries = 0
   for at in cell.suspects {
     halves = @cut(cell, at) else continue
-    if best is some(so_far) and cost(so_far) <= cost(halves) { continue }
-    best = halves
+    if best is none or best is some(so_far) and total_bound(halves) < total_bound(so_far) {
+      best = halves
+    }
+
+    // Infinite bounds can't show which cut comes closer to clearing a warning.
+    tries += 1
+    if tries == max_tries or not cell.piece.warnings.is_empty() { break }
   }
 
   best
 }
 
-fn cost(halves: (Cell, Cell)) -> (F64, F64) {
-  (lower, upper) = (halves.0.piece.error_bound, halves.1.piece.error_bound)
-  (max(lower, upper), min(lower, upper))
+fn total_bound(halves: (Cell, Cell)) -> F64 {
+  halves.0.piece.error_bound + halves.1.piece.error_bound
 }
 
 fn Problem.cut(self, cell: Cell, at: Int) -> (Cell, Cell)? {

@@ -82,3 +82,28 @@ test "cutting stops when it can't help, whatever the limit" {
   expect closely("x * 2", [float("x", 1, 2)], :double, limit).pieces.size == 1
   expect closely("x / 7", [float("x", 1025, 1028)], :half, limit).pieces.size == 4
 }
+
+test "pieces go where they're needed, across many powers of ten" {
+  vast = [real("x", 1e-100, 1e100), real("y", 1e-100, 1e100)]
+  expect closely("x / (x + y)", vast, :double).error_bound < 2e-15
+  expect closely("x * y / (x + y)", vast, :double).error_bound < 4e84
+  expect closely("1 / (x * x - x + 1)", [real("x", -1e100, 1e100)], :double, 100).error_bound
+    < 1e-15
+  expect closely("sqrt(x - x * x)", [real("x", 1e-100, 0.9)], :double, 100).error_bound < 1e-15
+}
+
+test "the few inputs that need cutting are found among many wider ones" {
+  others = List.filled_by(30, i => real("y{i}", 0, 100))
+  sum = others.map(input => input.name).join(" + ")
+  inputs = others + [real("x", 0, 2), real("a", 1, 1e4), real("b", 1, 1e4)]
+  expect closely("{sum} + 1 / (x * x - x + 1)", inputs, :single, 10).warnings.is_empty()
+  expect closely("{sum} + a * b / (a + b)", inputs, :single, 100).error_bound < 0.005
+}
+
+test "a real warning doesn't take the pieces that would clear a false one" {
+  inputs = [real("x", -1, 2), real("y", 0, 2)]
+  expect warnings(closely("sqrt(x) + 1 / (y * y - y + 1)", inputs, :single, 20))
+    == "possible square root of a negative number in sqrt(x)"
+  expect warnings(closely("sqrt(x) + 1 / (x * x - x + 1)", inputs, :single, 20))
+    == "possible square root of a negative number in sqrt(x)"
+}
