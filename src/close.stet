@@ -15,6 +15,9 @@ pub data CloseAnalysis {
   range: Range?,
   // The largest of the pieces' bounds. It's infinite if there's a warning.
   error_bound: F64,
+  // The most that the error can be, divided by the size of the true value. It's none if there's a
+  // warning, the true value may be zero, or no finite bound was found.
+  relative_bound: F64?,
   // Where the first piece's bound comes from, with the largest share first. It's empty if the bound
   // is 0 or infinite.
   blame: List<Blame>,
@@ -34,6 +37,7 @@ pub fn analyze_closely(
   CloseAnalysis {
     range: whole_range(cells),
     error_bound: worst.error_bound,
+    relative_bound: relative_bound(cells),
     blame: analyze(formula, worst.inputs, precision).blame,
     warnings: distinct_warnings(cells),
     pieces: cells.map(cell => cell.piece),
@@ -48,6 +52,16 @@ fn whole_range(cells: [Cell]) -> Range? {
   }
 
   whole
+}
+
+fn relative_bound(cells: [Cell]) -> F64? {
+  var largest = 0.0
+  for cell in cells {
+    if not cell.relative_bound.is_finite() { return none }
+    largest = max(largest, cell.relative_bound)
+  }
+
+  largest
 }
 
 // Lists them in the order of calculation. Their nodes tell them apart, since comparing two parts

@@ -50,6 +50,16 @@ pub fn Estimate.error(self) -> F64 {
   if self is :bounded(bounds) { bounds.error.total } else { F64.infinity() }
 }
 
+// Returns the most that the error can be, as a fraction of the true value. It's infinite if no
+// limit is known, or if the true value may be zero.
+pub fn Estimate.relative_error(self) -> F64 {
+  :bounded(bounds) = self else return F64.infinity()
+  smallest = bounds.exact.smallest_magnitude()
+  if not smallest > 0.0 { return F64.infinity() }
+  implied = quotient_up(bounds.error.total, smallest)
+  min(implied, bounds.relative?.whole_ratio(smallest) else implied)
+}
+
 // Estimates an input or a constant. Unless it's exact, it's rounded on its way in.
 pub fn Estimate.of_leaf(range: Range, is_exact: Bool, precision: Precision) -> Estimate {
   claim result.is_explained(true)

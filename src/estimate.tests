@@ -95,6 +95,10 @@ fn expect_held(estimate: Estimate, truth: Fraction?, unrounded: F64, precision: 
 
   distance = exactly(float).minus(value).abs()
   expect distance.is_at_most(bounds.error.total)
+  if estimate.relative_error().is_finite() {
+    expect distance.over(value.abs()) is some(ratio) and ratio.is_at_most(estimate.relative_error())
+  }
+
   if bounds.relative is some(relative) {
     expect distance.minus(value.abs().times(exactly(relative.ratio.total)))
       .is_at_most(relative.floor.total)

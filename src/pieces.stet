@@ -25,6 +25,8 @@ pub data Cell {
   piece: Piece,
   // Holds the formula's true value. It's none if that may be undefined.
   range: Range?,
+  // This is infinite if there's none.
+  relative_bound: F64,
   // Where in the formula's graph each of the piece's warnings arises.
   warning_nodes: List<Int>,
   // The positions of the inputs that the formula uses, with the most promising to cut first.
@@ -80,6 +82,7 @@ fn Problem.cell(self, take ranges: List<Input>) -> Cell {
   Cell {
     piece: Piece { inputs: ranges, error_bound: estimate.error(), warnings: warnings_in(graph) },
     range: estimate.exact(),
+    relative_bound: estimate.relative_error(),
     warning_nodes,
     suspects: suspects.ranked(graph, root).map(name => @positions[name]),
   }
@@ -121,5 +124,6 @@ fn Problem.half(self, parent: Cell, at: Int, input: Input) -> Cell? {
   var half = @cell(ranges) catch _ { panic("each half of an accepted range is acceptable") }
   if parent.piece.warnings.is_empty() and not half.piece.warnings.is_empty() { return none }
   half.piece.error_bound = min(half.piece.error_bound, parent.piece.error_bound)
+  half.relative_bound = min(half.relative_bound, parent.relative_bound)
   half
 }

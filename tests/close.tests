@@ -30,6 +30,7 @@ test "a fraction of a sum gets a tight bound, and an unused input is never cut" 
   inputs = [real("x", 0.001, 1000), real("y", 0.001, 1000), real("z", 0, 1)]
   close = closely("x / (x + y)", inputs, :single)
   expect 7e-8 < close.error_bound < 1e-6
+  expect close.relative_bound is some(bound) and 7e-8 < bound < 1e-6
   expect close.pieces.all(piece => piece.inputs[2] == real("z", 0, 1))
 }
 
@@ -47,6 +48,7 @@ test "a real warning stays, and the pieces show where it is" {
   close = closely("1 / (x - 1)", [real("x", 0, 3)], :single)
   expect warnings(close) == "possible division by zero in 1 / (x - 1)"
   expect close.error_bound == F64.infinity() and close.range is none and close.blame.is_empty()
+  expect close.relative_bound is none
 
   warned = close.pieces.filter(piece => not piece.warnings.is_empty()).map(piece => piece.inputs[0])
   expect warned.all(x => 0.99 < x.low and x.high < 1.01) and warned.any(x => x.low <= 1.0 <= x.high)
@@ -73,6 +75,28 @@ test "the blame is measured where the bound is largest" {
   close = closely("sqrt(x + y)", inputs, :single)
   expect close.blame.filter(blame => blame.part == :input("y")).sum(blame => blame.share) < 0.01
   expect close.blame == analyze(parse("sqrt(x + y)"), close.pieces[0].inputs, :single).blame
+}
+
+test "there's no relative bound if the true value may be zero, or if it isn't finite" {
+  expect closely("sqrt(x + y)", [real("x", 0, 1), real("y", 0, 1e-10)], :single).relative_bound
+    is none
+  expect closely("x", [float("x", -1, 1)], :single).relative_bound is none
+
+  // The sum loses y in single precision, and the true value is about 1e-320.
+  inputs = [float("x", 1, 1), real("y", F64(1.0).ldexp(-30), F64(1.0).ldexp(-30))]
+  close = closely("x + y - x - y + 1e-320", inputs, :single)
+  expect close.range is some(range) and range.low > 0.0 and close.warnings.is_empty()
+  expect close.relative_bound is none
+}
+
+test "the relative bound covers underflow" {
+  // Every product here rounds to zero, which is an error of the whole value.
+  expect closely("x * x", [real("x", 1e-30, 1.01e-30)], :single).relative_bound is some(bound)
+    and 1.0 <= bound < 1.1
+  expect closely("x * x", [real("x", 1e-30, 1e-29)], :single).relative_bound is some(bound)
+    and bound >= 1.0
+  expect closely("x * x", [real("x", 1e-10, 1e10)], :single).relative_bound is some(bound)
+    and bound < 2e-7
 }
 
 test "cutting stops when it can't help, whatever the limit" {

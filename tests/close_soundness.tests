@@ -2,9 +2,9 @@ import half
 import random { Rng }
 import roundoff { Analysis, CloseAnalysis, Formula, Input, Piece, Precision }
 import roundoff { analyze, analyze_closely, parse }
-import ../src/exact { awkward_float }
+import ../src/exact { Fraction, awkward_float, exactly }
 import ./cases { float, names, pick, random_formula, random_inputs, random_point }
-import ./model { Sample, float_at_least }
+import ./model { Sample, computed_value, float_at_least, true_value }
 import ./soundness { broken_promise }
 
 data Case { formula: Formula, inputs: List<Input>, precision: Precision }
@@ -27,6 +27,16 @@ fn random_case(edit rng: Rng) -> Case {
 
 fn Case.closely(self, limit: Int) -> CloseAnalysis {
   analyze_closely(@formula, @inputs, @precision, limit)
+}
+
+// Returns the size of the true value and of the error, at a point that has no warning.
+fn Case.outcome(self, point: Map<Text, Sample>) -> (Fraction, Fraction) {
+  (some(truth), some(float)) = (
+    true_value(@formula, point),
+    computed_value(@formula, point, @precision),
+  ) else panic("a warning is missing")
+
+  (truth.abs(), truth.minus(exactly(float)).abs())
 }
 
 fn holds(piece: Piece, point: Map<Text, Sample>) -> Bool {
@@ -53,6 +63,25 @@ test "every input is in some piece, and its error is within that piece's bound" 
       }
     }
   }
+}
+
+test "no input's relative error exceeds the relative bound" (seed: u32) {
+  var rng = random.new(seed), checked = 0
+  for _ in 0..100 {
+    if checked == 6 { break }
+    case = random_case(edit rng)
+    close = case.closely(rng.between(1, 20))
+    bound = close.relative_bound else continue
+    checked += 1
+    expect close.warnings.is_empty() and bound.is_finite()
+    for _ in 0..8 {
+      point = random_point(edit rng, pick(edit rng, close.pieces).inputs, case.precision)
+      (size, error) = case.outcome(point)
+      expect error.over(size) is some(ratio) and ratio.is_at_most(bound)
+    }
+  }
+
+  expect checked == 6
 }
 
 test "each float of an exact input is in just one piece" {
