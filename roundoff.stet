@@ -4,6 +4,7 @@ pub module
 
 import scan
 import ./src/analysis as analyses
+import ./src/bad_input
 import ./src/blame
 import ./src/close
 import ./src/estimate
@@ -30,6 +31,7 @@ pub type Hazard = estimate.Hazard
 pub type Rewrite = search.Rewrite
 pub type CloseAnalysis = close.CloseAnalysis
 pub type Piece = pieces.Piece
+pub type BadInput = bad_input.BadInput
 
 // Reads a formula made of numbers, names, + - * /, parentheses and sqrt(…).
 pub fn parse(text: Str) -> Formula fails ParseError { parser.parse(text) }

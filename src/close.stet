@@ -1,6 +1,7 @@
 // The report on a formula whose ranges have been cut into pieces.
 
 import ./analysis { Warning, analyze }
+import ./bad_input { BadInput }
 import ./blame { Blame }
 import ./formula { Formula }
 import ./inputs { Input, Refusal }
@@ -23,6 +24,8 @@ pub data CloseAnalysis {
   blame: List<Blame>,
   // The warnings that some piece has, each once.
   warnings: List<Warning>,
+  // Inputs with a large error, though maybe not the largest. It's none if there's a warning.
+  bad_input: BadInput?,
 }
 
 pub fn analyze_closely(
@@ -33,14 +36,20 @@ pub fn analyze_closely(
 ) -> CloseAnalysis {
   if max_pieces < 1 { fail Refusal.invalid_limit }
   cells = pieces.divide(formula, inputs, precision, max_pieces)
-  worst = cells[0].piece
+  parts = cells.map(cell => cell.piece)
+  worst = parts[0]
   CloseAnalysis {
     range: whole_range(cells),
     error_bound: worst.error_bound,
     relative_bound: relative_bound(cells),
     blame: analyze(formula, worst.inputs, precision).blame,
     warnings: distinct_warnings(cells),
-    pieces: cells.map(cell => cell.piece),
+    bad_input: if worst.warnings.is_empty() {
+      bad_input.find(formula, parts, precision)
+    } else {
+      none
+    },
+    pieces: parts,
   }
 }
 

@@ -86,7 +86,7 @@ pub fn root_down(a: F64) -> F64 {
 }
 
 // Returns what the nearest sum leaves out, by Dekker's Fast2Sum. The inner subtraction is exact.
-fn sum_residual(a: F64, b: F64) -> F64 {
+pub fn sum_residual(a: F64, b: F64) -> F64 {
   if not a.is_finite() or not b.is_finite() { return 0.0 }
   nearest = a + b
   if a.abs() >= b.abs() { b - (nearest - a) } else { a - (nearest - b) }

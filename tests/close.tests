@@ -1,5 +1,6 @@
 import roundoff { CloseAnalysis, Input, Precision, analyze, analyze_closely, parse }
 import ./cases { float, real }
+import ./model { outcome, samples_at }
 
 fn closely(text: Str, inputs: [Input], precision: Precision, limit: Int = 1000) -> CloseAnalysis {
   analyze_closely(parse(text), inputs, precision, limit)
@@ -11,6 +12,7 @@ test "two resistors in parallel get a bound that's near their worst error" {
   inputs = [real("a", 1, 1e6), real("b", 1, 1e6)]
   close = closely("a * b / (a + b)", inputs, :single)
   expect close.warnings.is_empty() and 0.06 < close.error_bound < 0.5
+  expect close.bad_input is some(bad) and bad.least_error >= 0.015
 
   whole = closely("a * b / (a + b)", inputs, :single, 1)
   expect whole.pieces.size == 1 and 164_000.0 < whole.error_bound < 166_000.0
@@ -31,6 +33,7 @@ test "a fraction of a sum gets a tight bound, and an unused input is never cut" 
   close = closely("x / (x + y)", inputs, :single)
   expect 7e-8 < close.error_bound < 1e-6
   expect close.relative_bound is some(bound) and 7e-8 < bound < 1e-6
+  expect close.bad_input is some(bad) and bad.least_error >= 3e-8
   expect close.pieces.all(piece => piece.inputs[2] == real("z", 0, 1))
 }
 
@@ -48,7 +51,7 @@ test "a real warning stays, and the pieces show where it is" {
   close = closely("1 / (x - 1)", [real("x", 0, 3)], :single)
   expect warnings(close) == "possible division by zero in 1 / (x - 1)"
   expect close.error_bound == F64.infinity() and close.range is none and close.blame.is_empty()
-  expect close.relative_bound is none
+  expect close.relative_bound is none and close.bad_input is none
 
   warned = close.pieces.filter(piece => not piece.warnings.is_empty()).map(piece => piece.inputs[0])
   expect warned.all(x => 0.99 < x.low and x.high < 1.01) and warned.any(x => x.low <= 1.0 <= x.high)
@@ -97,6 +100,29 @@ test "the relative bound covers underflow" {
     and bound >= 1.0
   expect closely("x * x", [real("x", 1e-10, 1e10)], :single).relative_bound is some(bound)
     and bound < 2e-7
+}
+
+test "a bad input's error is found in double precision too" {
+  (text, x, digits) =
+    each(("x / 3", 1.0, 1.85037170770859e-17), ("sqrt(x)", 2.0, 9.66729331345291e-17))
+  close = closely(text, [real("x", x, x)], :double)
+  bad = close.bad_input else panic("no bad input")
+  expect close.pieces.size == 1 and bad.values == Map<Text, F64>.of_pairs([("x", x)])
+  expect digits * 0.99 < bad.least_error < digits * (1.0 + 1e-14)
+
+  (_, error) = outcome(parse(text), samples_at(bad.values), :double)
+  expect error.is_at_least(bad.least_error)
+}
+
+test "a bad input is found at the small end of a wide range, even in one piece" {
+  close = closely("1 / x", [real("x", 1e-30, 1e30)], :single, each(1, 100))
+  expect close.bad_input is some(bad) and bad.least_error > close.error_bound / 4.0
+}
+
+test "a bad input has a value for an unused input, even one that the precision can't hold" {
+  inputs = [real("x", 1, 2), real("y", 1e300, 1e301), float("z", 1024.5, 1025.5)]
+  bad = closely("x / 3", inputs, :half, 5).bad_input else panic("no bad input")
+  expect 1e300 <= bad.values["y"] <= 1e301 and bad.values["z"] == 1025.0
 }
 
 test "cutting stops when it can't help, whatever the limit" {

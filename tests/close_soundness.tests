@@ -2,9 +2,9 @@ import half
 import random { Rng }
 import roundoff { Analysis, CloseAnalysis, Formula, Input, Piece, Precision }
 import roundoff { analyze, analyze_closely, parse }
-import ../src/exact { Fraction, awkward_float, exactly }
+import ../src/exact { awkward_float }
 import ./cases { float, names, pick, random_formula, random_inputs, random_point }
-import ./model { Sample, computed_value, float_at_least, true_value }
+import ./model { Sample, float_at_least, narrowed, outcome, samples_at }
 import ./soundness { broken_promise }
 
 data Case { formula: Formula, inputs: List<Input>, precision: Precision }
@@ -27,16 +27,6 @@ fn random_case(edit rng: Rng) -> Case {
 
 fn Case.closely(self, limit: Int) -> CloseAnalysis {
   analyze_closely(@formula, @inputs, @precision, limit)
-}
-
-// Returns the size of the true value and of the error, at a point that has no warning.
-fn Case.outcome(self, point: Map<Text, Sample>) -> (Fraction, Fraction) {
-  (some(truth), some(float)) = (
-    true_value(@formula, point),
-    computed_value(@formula, point, @precision),
-  ) else panic("a warning is missing")
-
-  (truth.abs(), truth.minus(exactly(float)).abs())
 }
 
 fn holds(piece: Piece, point: Map<Text, Sample>) -> Bool {
@@ -76,12 +66,32 @@ test "no input's relative error exceeds the relative bound" (seed: u32) {
     expect close.warnings.is_empty() and bound.is_finite()
     for _ in 0..8 {
       point = random_point(edit rng, pick(edit rng, close.pieces).inputs, case.precision)
-      (size, error) = case.outcome(point)
+      (size, error) = outcome(case.formula, point, case.precision)
       expect error.over(size) is some(ratio) and ratio.is_at_most(bound)
     }
   }
 
   expect checked == 6
+}
+
+test "a bad input is allowed, and its true error reaches the number reported" (seed: u32) {
+  var rng = random.new(seed)
+  for _ in 0..8 {
+    case = random_case(edit rng)
+    close = case.closely(rng.between(1, 20))
+    expect (close.bad_input is none) == not close.warnings.is_empty()
+    bad = close.bad_input else continue
+    expect bad.values.size == case.inputs.size
+    for input in case.inputs {
+      value = bad.values[input.name]
+      expect input.low <= value <= input.high
+      expect not input.is_exact or narrowed(value, case.precision) == value
+    }
+
+    (_, error) = outcome(case.formula, samples_at(bad.values), case.precision)
+    expect bad.least_error >= 0.0 and error.is_at_least(bad.least_error)
+    expect error.is_at_most(close.error_bound)
+  }
 }
 
 test "each float of an exact input is in just one piece" {

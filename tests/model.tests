@@ -65,6 +65,21 @@ pub fn computed_value(formula: Formula, point: Map<Text, Sample>, precision: Pre
   if narrow.is_finite() { narrow } else { none }
 }
 
+pub fn samples_at(values: Map<Text, F64>) -> Map<Text, Sample> {
+  Map.of_pairs(values.map((name, x) => (name, Sample { exact: exactly(x), nearest: x })))
+}
+
+// Returns the sizes of the true value and of the error, at a point that has no trouble.
+pub fn outcome(
+  formula: Formula,
+  point: Map<Text, Sample>,
+  precision: Precision,
+) -> (Fraction, Fraction) {
+  truth = true_value(formula, point, 5000) else panic("{formula} is undefined")
+  float = computed_value(formula, point, precision) else panic("{formula} has no float")
+  (truth.abs(), truth.minus(exactly(float)).abs())
+}
+
 // Returns the most that rounding just this part to single precision can move the formula, at any
 // corner of the ranges. No value in the formula may be negative.
 pub fn worst_effect(part: Formula, formula: Formula, inputs: [Input]) -> F64 {
