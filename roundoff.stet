@@ -32,6 +32,7 @@ pub type Rewrite = search.Rewrite
 pub type CloseAnalysis = close.CloseAnalysis
 pub type Piece = pieces.Piece
 pub type BadInput = bad_input.BadInput
+pub type CloseRewrite = search.CloseRewrite
 
 // Reads a formula made of numbers, names, + - * /, parentheses and sqrt(…).
 pub fn parse(text: Str) -> Formula fails ParseError { parser.parse(text) }
@@ -71,4 +72,14 @@ pub fn analyze_closely(
   max_pieces: Int,
 ) -> CloseAnalysis fails Refusal {
   close.analyze_closely(formula, inputs, precision, max_pieces)
+}
+
+// Like `improve`, but a version has to have a strictly smaller close bound at this limit.
+pub fn improve_closely(
+  formula: Formula,
+  inputs: [Input],
+  precision: Precision,
+  max_pieces: Int,
+) -> CloseRewrite? fails Refusal {
+  search.improve_closely(formula, inputs, precision, max_pieces)
 }

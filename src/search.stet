@@ -5,12 +5,14 @@
 
 import ./analysis { Analysis, analyze }
 import ./catalog
+import ./close { CloseAnalysis, analyze_closely }
 import ./formula { Formula }
 import ./graph { Graph, Id }
 import ./inputs { Input, are_acceptable }
 import ./precision { Precision }
 
 pub data Rewrite { formula: Formula, analysis: Analysis }
+pub data CloseRewrite { formula: Formula, analysis: CloseAnalysis }
 
 // At each node, the search rewrites this many versions at most, and stops sooner if `patience` of
 // them in a row lead to nothing better.
@@ -33,6 +35,26 @@ pub fn improve(formula: Formula, inputs: [Input], precision: Precision) -> Rewri
   original = analyze(formula, inputs, precision)
   if analysis.error_bound < original.error_bound {
     Rewrite { formula: candidate, analysis }
+  } else {
+    none
+  }
+}
+
+// This proposes the same version as `improve`, and lets the close bounds decide. It searches over
+// the whole ranges, since a rewrite that's equal in one piece needn't be in another.
+pub fn improve_closely(
+  formula: Formula,
+  inputs: [Input],
+  precision: Precision,
+  max_pieces: Int,
+) -> CloseRewrite? {
+  original = analyze_closely(formula, inputs, precision, max_pieces)
+  var (graph, root) = Graph.of(formula, inputs, precision)
+  best = best_version(edit graph, root)
+  candidate = graph.formula(best)
+  analysis = analyze_closely(candidate, inputs, precision, max_pieces)
+  if analysis.error_bound < original.error_bound {
+    CloseRewrite { formula: candidate, analysis }
   } else {
     none
   }
