@@ -81,6 +81,11 @@ fn explore(edit graph: Graph, original: Id, rebuilt: Id) -> Id {
   max_size = graph.size(original) * max_growth
   var seen = Set.of([original, rebuilt])
   var untried = seen.keys().filter(id => is_defined(graph, id))
+
+  // If both may be undefined, so may the root, and only a close analysis can give it a bound. That
+  // can gain from the improved operands.
+  if untried.is_empty() { return rebuilt }
+
   var best = if cost(graph, rebuilt) < cost(graph, original) { rebuilt } else { original }
   var fruitless_rounds = 0
   for round in 0..max_rounds {

@@ -32,6 +32,13 @@ test "a formula that's undefined somewhere gets no rewrite" {
   expect best(text, [each(real("x", -1, 1), float("x", -1, 1))], 50) is none
 }
 
+test "the parts under a false warning are still improved" {
+  text = "(sqrt(x + 1) - sqrt(x)) / (y * y - y + 1)"
+  inputs = [real("x", 1e4, 1e6), real("y", 0, 2)]
+  expect improve(parse(text), inputs, :single) is none
+  expect best(text, inputs, 100) is some(rewrite) and rewrite.analysis.error_bound < 1e-8
+}
+
 test "a rewrite that's only equal in the worst piece isn't offered" {
   expect best("sqrt(x * x)", [real("x", -1, 3)], 50) is none
 }
