@@ -71,6 +71,22 @@ pub fn analyze_closely(
   precision: Precision,
   max_pieces: Int,
 ) -> CloseAnalysis fails Refusal {
+  claim succeeds == (max_pieces >= 1 and input_ranges.are_acceptable(formula, inputs, precision))
+  claim if succeeds {
+    1 <= result.pieces.size <= max_pieces and result.covers(inputs, precision)
+  }
+
+  claim if succeeds {
+    result.has_largest_bound_first() and blame.is_ranked(result.blame)
+  }
+
+  claim if succeeds { result.has_bound_or_warning() }
+  claim if succeeds {
+    every piece in result.pieces { piece.is_sound(formula, precision) }
+  }
+
+  claim if succeeds and result.warnings.is_empty() { program.is_safe(formula, inputs, precision) }
+
   close.analyze_closely(formula, inputs, precision, max_pieces)
 }
 
@@ -81,5 +97,12 @@ pub fn improve_closely(
   precision: Precision,
   max_pieces: Int,
 ) -> CloseRewrite? fails Refusal {
+  claim succeeds == (max_pieces >= 1 and input_ranges.are_acceptable(formula, inputs, precision))
+  claim if succeeds and result is some(rewrite) {
+    identical(rewrite.analysis, analyze_closely(rewrite.formula, inputs, precision, max_pieces))
+      and rewrite.analysis.error_bound
+        < analyze_closely(formula, inputs, precision, max_pieces).error_bound
+  }
+
   search.improve_closely(formula, inputs, precision, max_pieces)
 }

@@ -5,7 +5,7 @@ import random { Rng }
 import ./deviation { least_error }
 import ./formula { Formula }
 import ./graph { Graph }
-import ./inputs { Input }
+import ./inputs { Input, are_acceptable }
 import ./pieces { Piece }
 import ./precision { Precision }
 import ./range { Range }
@@ -22,6 +22,10 @@ const base_draws = 32
 
 // Takes pieces that have no warning, with the largest bound first.
 pub fn find(formula: Formula, pieces: [Piece], precision: Precision) -> BadInput {
+  require not pieces.is_empty()
+
+  claim succeeds == are_acceptable(formula, pieces[0].inputs, precision)
+
   (graph, root) = Graph.of(formula, pieces[0].inputs, precision)
   draws = base_draws + pieces.size
   var rng = random.new(0), home = 0, at = 0

@@ -4,9 +4,10 @@ import ./analysis { Warning, analyze }
 import ./bad_input { BadInput }
 import ./blame { Blame }
 import ./formula { Formula }
-import ./inputs { Input, Refusal }
+import ./inputs { Input, Refusal, are_acceptable }
 import ./pieces { Cell, Piece }
 import ./precision { Precision }
+import ./program { Point, is_allowed, is_safe }
 import ./range { Range }
 
 pub data CloseAnalysis {
@@ -28,12 +29,52 @@ pub data CloseAnalysis {
   bad_input: BadInput?,
 }
 
+// Whether every allowed point is in some piece.
+pub spec fn CloseAnalysis.covers(self, inputs: [Input], precision: Precision) -> Bool {
+  every point: Point {
+    if is_allowed(point, inputs, precision) {
+      any piece in @pieces { is_allowed(point, piece.inputs, precision) }
+    }
+  }
+}
+
+// The pieces are in order, and the whole bound is the first one's.
+pub spec fn CloseAnalysis.has_largest_bound_first(self) -> Bool {
+  @pieces.first()?.error_bound == @error_bound
+    and every i in 1..@pieces.size { @pieces[i - 1].error_bound >= @pieces[i].error_bound }
+}
+
+// There's a finite bound and a bad input if there's no warning, and neither if there's one.
+pub spec fn CloseAnalysis.has_bound_or_warning(self) -> Bool {
+  if @warnings.is_empty() {
+    @error_bound.is_finite() and @bad_input is not none
+  } else {
+    @error_bound == F64.infinity() and @bad_input is none
+  }
+}
+
 pub fn analyze_closely(
   formula: Formula,
   inputs: [Input],
   precision: Precision,
   max_pieces: Int,
 ) -> CloseAnalysis {
+  claim succeeds == (max_pieces >= 1 and are_acceptable(formula, inputs, precision))
+  claim if succeeds {
+    1 <= result.pieces.size <= max_pieces and result.covers(inputs, precision)
+  }
+
+  claim if succeeds {
+    result.has_largest_bound_first() and blame.is_ranked(result.blame)
+  }
+
+  claim if succeeds { result.has_bound_or_warning() }
+  claim if succeeds {
+    every piece in result.pieces { piece.is_sound(formula, precision) }
+  }
+
+  claim if succeeds and result.warnings.is_empty() { is_safe(formula, inputs, precision) }
+
   if max_pieces < 1 { fail Refusal.invalid_limit }
   cells = pieces.divide(formula, inputs, precision, max_pieces)
   parts = cells.map(cell => cell.piece)
@@ -76,9 +117,17 @@ fn relative_bound(cells: [Cell]) -> F64? {
 // Lists them in the order of calculation. Their nodes tell them apart, since comparing two parts
 // takes as long as the parts are.
 fn distinct_warnings(cells: [Cell]) -> List<Warning> {
+  claim result.is_empty() == every cell in cells { cell.piece.warnings.is_empty() }
+
   var found = Map<(Int, Int), Warning>()
-  for cell in cells {
+  for done, cell in cells {
+    invariant found.is_empty()
+      == every earlier in cells[..done] { earlier.piece.warnings.is_empty() }
+
+    spec was_empty = found.is_empty()
     for at, warning in cell.piece.warnings {
+      invariant found.is_empty() == (was_empty and at == 0)
+
       found[(cell.warning_nodes[at], Int(warning.hazard))] = warning
     }
   }

@@ -7,6 +7,19 @@ import ./range { Range }
 // Returns the lower and the upper part of an input, or none if it's too narrow to cut. `whole` is
 // the range that the caller gave for it.
 pub fn halves(input: Input, whole: Range, precision: Precision) -> (Input, Input)? {
+  claim if result is some((lower, upper)) {
+    lower.name == input.name and upper.name == input.name and every value: F64 {
+      if input.allows(value, precision) {
+        lower.allows(value, precision) or upper.allows(value, precision)
+      }
+    }
+  }
+
+  // A real input's halves meet, so they hold the numbers between F64s too.
+  claim if not input.is_exact and result is some((lower, upper)) {
+    lower.low == input.low and lower.high == upper.low and upper.high == input.high
+  }
+
   range = input.range(precision)
   middle = middle_of(range, whole)
   if not input.is_exact {
@@ -24,6 +37,11 @@ pub fn halves(input: Input, whole: Range, precision: Precision) -> (Input, Input
 }
 
 fn narrowed(input: Input, precision: Precision) -> Input {
+  claim result.name == input.name
+  claim every value: F64 {
+    if input.allows(value, precision) { result.allows(value, precision) }
+  }
+
   range = input.range(precision)
   Input { ..input, low: range.low, high: range.high }
 }

@@ -7,8 +7,9 @@ import ./analysis { Warning, warnings_in }
 import ./cut
 import ./formula { Formula }
 import ./graph { Graph }
-import ./inputs { Input }
+import ./inputs { Input, are_acceptable }
 import ./precision { Precision }
+import ./program { Point, is_allowed, is_safe, is_within }
 import ./range { Range }
 import ./suspects
 
@@ -18,6 +19,17 @@ pub data Piece {
   // The most that the error can be in these ranges. It's infinite if there's a warning.
   error_bound: F64,
   warnings: List<Warning>,
+}
+
+// The ranges make sense, the bound is infinite exactly when there's a warning, and with none, a
+// program has no trouble.
+pub spec fn Piece.is_sound(self, formula: Formula, precision: Precision) -> Bool {
+  are_acceptable(formula, @inputs, precision)
+    and if @warnings.is_empty() {
+      @error_bound.is_finite() and is_safe(formula, @inputs, precision)
+    } else {
+      @error_bound == F64.infinity()
+    }
 }
 
 // A piece, and what else is known about it.
@@ -31,6 +43,30 @@ pub data Cell {
   warning_nodes: List<Int>,
   // The positions of the inputs that the formula uses, with the most promising to cut first.
   suspects: List<Int>,
+}
+
+pub spec fn Cell.holds(self, point: Point, precision: Precision) -> Bool {
+  is_allowed(point, @piece.inputs, precision)
+}
+
+// Whether every allowed point is in some cell.
+pub spec fn cover(cells: [Cell], inputs: [Input], precision: Precision) -> Bool {
+  every point: Point {
+    if is_allowed(point, inputs, precision) {
+      any cell in cells { cell.holds(point, precision) }
+    }
+  }
+}
+
+// Whether the halves are sound, and between them hold all of the cell.
+spec fn Problem.can_replace(self, cell: Cell, halves: (Cell, Cell)) -> Bool {
+  halves.0.piece.is_sound(@formula, @precision)
+    and halves.1.piece.is_sound(@formula, @precision)
+    and every point: Point {
+      if cell.holds(point, @precision) {
+        halves.0.holds(point, @precision) or halves.1.holds(point, @precision)
+      }
+    }
 }
 
 const max_tries = 3
@@ -50,6 +86,21 @@ fn comes_first(a: Turn, b: Turn) -> Bool {
 pub fn divide(formula: Formula, inputs: [Input], precision: Precision, limit: Int) -> List<Cell> {
   require limit >= 1
 
+  claim succeeds == are_acceptable(formula, inputs, precision)
+  claim if succeeds {
+    1 <= result.size <= limit and cover(result, inputs, precision)
+  }
+
+  claim if succeeds {
+    every cell in result { cell.piece.is_sound(formula, precision) }
+  }
+
+  claim if succeeds {
+    every i, cell in result {
+      every later in result[i..] { later.piece.error_bound <= cell.piece.error_bound }
+    }
+  }
+
   var positions = Map<Text, Int>()
   for at, input in inputs { positions[input.name] = at }
 
@@ -57,6 +108,9 @@ pub fn divide(formula: Formula, inputs: [Input], precision: Precision, limit: In
   var cells: List<Cell> = [problem.cell(inputs)], queue = Heap<Turn>()
   queue.push(Turn { at: 0, error_bound: cells[0].piece.error_bound, setbacks: 0 }, comes_first)
   while cells.size < limit and queue.pop(comes_first) is some(turn) and turn.error_bound > 0.0 {
+    invariant 1 <= cells.size <= limit, cover(cells, inputs, precision)
+    invariant every cell in cells { cell.piece.is_sound(formula, precision) }
+
     (lower, upper) = problem.best_cut(cells[turn.at]) else continue
     has_helped = min(lower.piece.error_bound, upper.piece.error_bound) < turn.error_bound
     setbacks = turn.setbacks + if has_helped { 0 } else { 1 }
@@ -72,6 +126,11 @@ pub fn divide(formula: Formula, inputs: [Input], precision: Precision, limit: In
 }
 
 fn Problem.cell(self, take ranges: List<Input>) -> Cell {
+  claim succeeds == are_acceptable(@formula, old ranges, @precision)
+  claim if succeeds {
+    identical(result.piece.inputs, old ranges) and result.piece.is_sound(@formula, @precision)
+  }
+
   (graph, root) = Graph.of(@formula, ranges, @precision)
   estimate = graph.estimate(root)
   var warning_nodes = List<Int>()
@@ -91,6 +150,10 @@ fn Problem.cell(self, take ranges: List<Input>) -> Cell {
 // Tries cutting a few suspects, and returns the halves whose bounds add up to the least. Going by
 // the larger bound would stall, where only cuts of two inputs together can lower it.
 fn Problem.best_cut(self, cell: Cell) -> (Cell, Cell)? {
+  claim if cell.piece.is_sound(@formula, @precision) and result is some(halves) {
+    @can_replace(cell, halves)
+  }
+
   var best: (Cell, Cell)? = none, tries = 0
   for at in cell.suspects {
     halves = @cut(cell, at) else continue
@@ -111,6 +174,10 @@ fn total_bound(halves: (Cell, Cell)) -> F64 {
 }
 
 fn Problem.cut(self, cell: Cell, at: Int) -> (Cell, Cell)? {
+  claim if cell.piece.is_sound(@formula, @precision) and result is some(halves) {
+    @can_replace(cell, halves)
+  }
+
   whole = @inputs[at].range(@precision)
   (lower, upper) = try cut.halves(cell.piece.inputs[at], whole, @precision)
   (try @half(cell, at, lower), try @half(cell, at, upper))
@@ -119,6 +186,18 @@ fn Problem.cut(self, cell: Cell, at: Int) -> (Cell, Cell)? {
 // The analysis picks among forms of bound as it goes, so a narrower range can get a looser one. The
 // half then keeps its parent's. But if its own overflows, it has no blame, so this returns none.
 fn Problem.half(self, parent: Cell, at: Int, input: Input) -> Cell? {
+  claim if parent.piece.is_sound(@formula, @precision) and result is some(half) {
+    half.piece.is_sound(@formula, @precision) and half.piece.error_bound <= parent.piece.error_bound
+  }
+
+  claim if result is some(half) {
+    every point: Point {
+      if parent.holds(point, @precision) and is_within(point, input, @precision) {
+        half.holds(point, @precision)
+      }
+    }
+  }
+
   var ranges = parent.piece.inputs
   ranges[at] = input
   var half = @cell(ranges) catch _ { panic("each half of an accepted range is acceptable") }

@@ -11,6 +11,10 @@ pub spec fn is_within(point: Point, input: Input, precision: Precision) -> Bool 
   point.get(input.name) is some(value) and input.allows(value, precision)
 }
 
+pub spec fn is_allowed(point: Point, inputs: [Input], precision: Precision) -> Bool {
+  every input in inputs { is_within(point, input, precision) }
+}
+
 // Returns none if any step gives an infinity or a NaN, as it does if it overflows, divides by zero
 // or takes the root of a negative number. An F64 has more than twice the bits of the narrower
 // formats, so going through one gives the same result as working in them.

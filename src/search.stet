@@ -48,6 +48,8 @@ pub fn improve_closely(
   precision: Precision,
   max_pieces: Int,
 ) -> CloseRewrite? {
+  claim succeeds == (max_pieces >= 1 and are_acceptable(formula, inputs, precision))
+
   original = analyze_closely(formula, inputs, precision, max_pieces)
   var (graph, root) = Graph.of(formula, inputs, precision)
   best = best_version(edit graph, root)
