@@ -124,10 +124,7 @@ fn distinct_warnings(cells: [Cell]) -> List<Warning> {
     invariant found.is_empty()
       == every earlier in cells[..done] { earlier.piece.warnings.is_empty() }
 
-    spec was_empty = found.is_empty()
     for at, warning in cell.piece.warnings {
-      invariant found.is_empty() == (was_empty and at == 0)
-
       found[(cell.warning_nodes[at], Int(warning.hazard))] = warning
     }
   }

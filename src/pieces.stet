@@ -108,6 +108,7 @@ pub fn divide(formula: Formula, inputs: [Input], precision: Precision, limit: In
   var cells: List<Cell> = [problem.cell(inputs)], queue = Heap<Turn>()
   queue.push(Turn { at: 0, error_bound: cells[0].piece.error_bound, setbacks: 0 }, comes_first)
   while cells.size < limit and queue.pop(comes_first) is some(turn) and turn.error_bound > 0.0 {
+    // Each cut swaps a cell for two sound halves that hold all of it.
     invariant 1 <= cells.size <= limit, cover(cells, inputs, precision)
     invariant every cell in cells { cell.piece.is_sound(formula, precision) }
 
