@@ -125,6 +125,16 @@ test "a bad input has a value for an unused input, even one that the precision c
   expect 1e300 <= bad.values["y"] <= 1e301 and bad.values["z"] == 1025.0
 }
 
+test "a half keeps its parent's bound, if its own is looser" {
+  formula = parse("sqrt(1 * x) / x")
+  inputs = [real("x", 1e-5, 0.005)]
+  close = analyze_closely(formula, inputs, :half, 2)
+  expect close.error_bound == analyze(formula, inputs, :half).error_bound
+
+  own = analyze(formula, close.pieces[0].inputs, :half)
+  expect own.error_bound > 5.0 * close.error_bound and close.blame == own.blame
+}
+
 test "cutting stops when it can't help, whatever the limit" {
   limit = Int.max_value()
   expect closely("x / 3", [real("x", 1, 1)], :double, limit).pieces.size == 1
