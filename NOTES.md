@@ -30,9 +30,11 @@ The first six hold for the close analysis and search too.
 
 In a close analysis or search:
 - A limit below 1 is refused. There's at least one piece and no more than the limit, with the largest bound first.
+- Cutting stops short of the limit if the bound is zero, or no piece can be cut. Pieces aren't spent on the range or the relative bound.
+- A piece never has a larger bound than the one that it was cut from, so its bound can be below what the plain analysis gives for its ranges.
 - With a limit of 1, the range, bound, blame and warnings are those of the plain analysis.
 - A piece has a range for every input, within mine. An exact input has a float in every piece, and the gaps between its floats needn't be covered. An input that the formula doesn't use is never cut.
-- The bound is the largest of the pieces', the warnings are those that some piece still has, each once, and the blame is measured in the first piece.
+- The bound is the largest of the pieces', the warnings are those that some piece still has, each once, and the blame is measured in the first piece. Warnings are in the order of calculation, and a part can get two kinds from different pieces.
 - There's no relative bound if there's a warning, the true value may be zero, or no finite one is found.
-- There's a bad input exactly when there's no warning. It has an allowed value for every input.
-- A rewrite is offered only if its close bound is strictly smaller than my formula's at that limit. If the plain search's rewrite would qualify, one at least as good is offered.
+- There's a bad input exactly when there's no warning. It has an allowed value for every input. Those are F64s, so in double precision they have no rounding of their own. The number reported can fall well short of the true error, down to 0, where errors almost cancel or a step's error is near the smallest F64.
+- A rewrite is offered only if its close bound is strictly smaller than my formula's at that limit. If the plain search's rewrite would qualify, one at least as good is offered. Only one version is judged, which is picked over the whole ranges. Where those give a false warning that the formula is undefined, only the parts below it are rewritten.
