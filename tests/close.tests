@@ -1,4 +1,4 @@
-import roundoff { CloseAnalysis, Input, Precision, analyze, analyze_closely, parse }
+import roundoff { CloseAnalysis, Formula, Input, Precision, analyze, analyze_closely, parse }
 import ./cases { float, real }
 import ./model { outcome, samples_at }
 
@@ -135,12 +135,17 @@ test "a half keeps its parent's bound, if its own is looser" {
   expect own.error_bound > 5.0 * close.error_bound and close.blame == own.blame
 }
 
+// These formulas aren't parsed, since damaged text could give one that does use this limit.
 test "cutting stops when it can't help, whatever the limit" {
-  limit = Int.max_value()
-  expect closely("x / 3", [real("x", 1, 1)], :double, limit).pieces.size == 1
-  expect closely("1 / 3", [real("x", 1, 2)], :double, limit).pieces.size == 1
-  expect closely("x * 2", [float("x", 1, 2)], :double, limit).pieces.size == 1
-  expect closely("x / 7", [float("x", 1025, 1028)], :half, limit).pieces.size == 4
+  (x, limit) = (Formula.input("x"), Int.max_value())
+  (formula, input, precision, count) = each(
+    (x.over(:number(3)), real("x", 1, 1), Precision.double, 1),
+    (Formula.number(1).over(:number(3)), real("x", 1, 2), Precision.double, 1),
+    (x.times(:number(2)), float("x", 1, 2), Precision.double, 1),
+    (x.over(:number(7)), float("x", 1025, 1028), Precision.half, 4),
+  )
+
+  expect analyze_closely(formula, [input], precision, limit).pieces.size == count
 }
 
 test "pieces go where they're needed, across many powers of ten" {
