@@ -4,7 +4,7 @@
 None.
 
 ## Rules that always hold
-The first six hold for the close analysis and search too.
+The first six hold for the close analysis and search too. Rules 1 and 8 hold for the numbers as a summary prints them too.
 1. For inputs within their ranges, the true error never exceeds the reported bound, and the true value is in the reported range.
 2. If a formula can overflow, divide by zero or take the root of a negative number, I get a warning, and no finite bound. With no warning, the bound is finite.
 3. A rewrite has the same mathematical value as my formula, everywhere in my ranges.
@@ -14,6 +14,8 @@ The first six hold for the close analysis and search too.
 7. Every combination of inputs that my ranges allow lies in some piece, and its true error is within that piece's bound.
 8. The bad input's true error is at least the number reported, and no input's relative error exceeds the relative bound.
 9. Raising the limit on pieces never loosens the bound or widens the range, and the same call always gives the same answer.
+10. Each number in a summary is within 1% of the one that it stands for, however large or small that is.
+11. A summary leaves out no warning.
 
 ## Other rules
 - Blame goes to the operation whose rounding made the error. Subtracting nearly equal numbers is itself exact, so the blame falls on whatever rounded its operands.
@@ -38,3 +40,10 @@ In a close analysis or search:
 - There's no relative bound if there's a warning, the true value may be zero, or no finite one is found.
 - There's a bad input exactly when there's no warning. It has an allowed value for every input. Those are F64s, so in double precision they have no rounding of their own. The number reported can fall well short of the true error, down to 0, where errors almost cancel or a step's error is near the smallest F64.
 - A rewrite is offered only if its close bound is strictly smaller than my formula's at that limit. If the plain search's rewrite would qualify, one at least as good is offered. Only one version is judged, which is picked over the whole ranges. Where those give a false warning that the formula is undefined, only the parts below it are rewritten.
+
+In a summary:
+- The lines are the range, the error bound, the relative bound, the worst error, the largest share and the warnings, in that order, with no line break after the last. The first two are always there, and say `unknown` for no range and `none` for an infinite bound. The rest are left out if the analysis doesn't have them.
+- A number has three significant digits, as in `-1.50e1` and `1.79e-6`. Either zero is `0`, and an infinite end of a range is `inf` or `-inf`.
+- A number isn't rounded to the nearest, which would break rules 1 and 8. The bounds and the range's high end go up, and the low end and the worst error go down.
+- What's rounded is the F64's exact value. The F64 written `0.1` is just above one tenth, so a range that ends there ends at `1.01e-1`.
+- A part prints in full, however long it is. An input's name is printed as it is, even if it has a line break.
