@@ -14,6 +14,14 @@ pub fn exactly(x: F64) -> Fraction {
   }
 }
 
+pub fn decimal(digits: Int, exponent: Int) -> Fraction {
+  ten = Integer.from_int(10)
+  Fraction {
+    numerator: ten.pow(max(exponent, 0)).mul_int(digits),
+    denominator: ten.pow(max(-exponent, 0)),
+  }
+}
+
 pub fn Fraction.plus(self, other: Fraction) -> Fraction {
   Fraction {
     numerator: @numerator.mul(other.denominator).add(other.numerator.mul(@denominator)),
