@@ -8,6 +8,7 @@ import ./inputs { Input, are_acceptable }
 import ./precision { Precision }
 import ./program { is_safe }
 import ./range { Range }
+import ./summary
 
 pub data Analysis {
   // Holds the formula's true value. It's none if that may be undefined.
@@ -25,6 +26,10 @@ pub data Analysis {
 pub spec fn Analysis.has_bound_or_warning(self) -> Bool {
   if @warnings.is_empty() { @error_bound.is_finite() } else { @error_bound == F64.infinity() }
 }
+
+// A few lines for people to read, with three digits to a number. The range and the bound are
+// rounded outward, so they still hold.
+pub fn Analysis.summary(self) -> Text { summary.write(@range, @error_bound, @blame, @warnings) }
 
 // The hazard may arise in the last operation of `part`.
 pub data Warning { hazard: Hazard, part: Formula }

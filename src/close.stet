@@ -9,6 +9,7 @@ import ./pieces { Cell, Piece }
 import ./precision { Precision }
 import ./program { Point, is_allowed, is_safe }
 import ./range { Range }
+import ./summary
 
 pub data CloseAnalysis {
   // Every allowed combination of inputs is in one of these. The largest bound comes first.
@@ -51,6 +52,12 @@ pub spec fn CloseAnalysis.has_bound_or_warning(self) -> Bool {
   } else {
     @error_bound == F64.infinity() and @bad_input is none
   }
+}
+
+// Like a plain analysis's summary, with the relative bound rounded up and the bad input's error
+// rounded down.
+pub fn CloseAnalysis.summary(self) -> Text {
+  summary.write(@range, @error_bound, @blame, @warnings, @relative_bound, @bad_input?.least_error)
 }
 
 pub fn analyze_closely(
