@@ -7,10 +7,10 @@ import ./cases { float, names, pick, random_formula, random_inputs, random_point
 import ./model { Sample, float_at_least, narrowed, outcome, samples_at }
 import ./soundness { broken_promise }
 
-data Case { formula: Formula, inputs: List<Input>, precision: Precision }
+pub data Case { formula: Formula, inputs: List<Input>, precision: Precision }
 
 // Some have ranges that reach across most of an F64's powers of two.
-fn random_case(edit rng: Rng) -> Case {
+pub fn random_case(edit rng: Rng) -> Case {
   is_vast = rng.chance(0.2)
   precision = if is_vast { Precision.double } else { pick(edit rng, Precision.all) }
   inputs = if is_vast {
@@ -25,7 +25,7 @@ fn random_case(edit rng: Rng) -> Case {
   Case { formula: random_formula(edit rng, rng.between(1, 7)), inputs, precision }
 }
 
-fn Case.closely(self, limit: Int) -> CloseAnalysis {
+pub fn Case.closely(self, limit: Int) -> CloseAnalysis {
   analyze_closely(@formula, @inputs, @precision, limit)
 }
 

@@ -1,5 +1,10 @@
-import roundoff { Input, Precision, analyze, analyze_closely, parse }
+import random
+import roundoff { Analysis, CloseAnalysis, Formula, Input, Precision }
+import roundoff { analyze, analyze_closely, parse }
+import ../src/exact { Fraction, decimal, exactly }
 import ./cases { float, real }
+import ./close_soundness { random_case }
+import ./model { outcome, samples_at }
 
 fn plain(text: Str, inputs: [Input], precision: Precision) -> Text {
   analyze(parse(text), inputs, precision).summary()
@@ -92,4 +97,106 @@ test "each number is rounded to the side on which its line stays true" {
 
   // The error is 0.00390625.
   expect close("x", [real("x", 8.00390625, 8.00390625)], :half).contains("at least 3.90e-3\n")
+}
+
+test "no warning is left out, however many there are, and even if two read the same" {
+  inputs = List.filled_by(500, i => real("x{i}", 0, 1))
+  sum = inputs.map(input => "1 / {input.name}").join(" + ")
+  lines = inputs.map(input => "warning: possible division by zero in 1 / {input.name}")
+  expect plain(sum, inputs, :single) == "range: unknown\nerror bound: none\n" + lines.join("\n")
+
+  twins = parse("sqrt(-x)").plus(Formula.input("-x").sqrt())
+  summary = analyze(twins, [real("x", 1, 2), real("-x", -2, -1)], :single).summary()
+  expect summary.count("\nwarning: possible square root of a negative number in sqrt(-x)") == 2
+}
+
+// Removes the first line, which has to start with this label, and returns the rest of it.
+fn next_line(edit lines: List<Text>, label: Str) -> Text {
+  line = lines.remove(0)
+  line.strip_prefix(label) else panic("`{line}` doesn't start with `{label}`")
+}
+
+fn value_of(number: Str) -> Fraction {
+  if number == "0" { return exactly(0.0) }
+  (front, back) = number.cut('e')
+  (some(digits), some(exponent)) =
+    (front.replace(".", "").to_int(), back?.to_int()) else panic("{number} isn't a number")
+
+  decimal(digits, exponent - 2)
+}
+
+// Whether the number is within 1% of `x`, and above it if `side` is 1, or below it if that's -1.
+fn stands_for(number: Str, x: F64, side: F64) -> Bool {
+  if not x.is_finite() {
+    return number == if x > 0.0 { "inf" } else { "-inf" }
+  }
+
+  percent = value_of(number).minus(exactly(x)).times(exactly(100.0 * side))
+  percent.is_at_least(0.0) and percent.is_at_most(x.abs())
+}
+
+// Removes the range's line and the bound's, and says whether they're right.
+fn starts_right(edit lines: List<Text>, analysis: Analysis) -> Bool {
+  ends = next_line(edit lines, "range: ")
+  has_range = if analysis.range is some(range) {
+    ends.words().list() is [low, "to", high]
+      and stands_for(low, range.low, -1)
+      and stands_for(high, range.high, 1)
+  } else {
+    ends == "unknown"
+  }
+
+  bound = next_line(edit lines, "error bound: ")
+  has_range
+    and if analysis.warnings.is_empty() {
+      stands_for(bound, analysis.error_bound, 1)
+    } else {
+      bound == "none"
+    }
+}
+
+fn last_lines(analysis: Analysis) -> List<Text> {
+  analysis.blame.first_items(1).map(blame => "largest share: {blame.part}")
+    + analysis.warnings.map(warning => "warning: {warning}")
+}
+
+fn lines_of(summary: Str) -> List<Text> { summary.split('\n').map(line => "{line}") }
+
+test "a summary of any analysis has just its lines, with safe numbers within 1%" (seed: u32) {
+  var rng = random.new(seed)
+  for _ in 0..8 {
+    case = random_case(edit rng)
+    analysis = analyze(case.formula, case.inputs, case.precision)
+    var lines = lines_of(analysis.summary())
+    expect starts_right(edit lines, analysis)
+    expect lines == last_lines(analysis)
+  }
+}
+
+test "so does a close summary, and a true error lies between its two numbers" (seed: u32) {
+  var rng = random.new(seed)
+  for _ in 0..8 {
+    case = random_case(edit rng)
+    found = case.closely(rng.between(1, 20))
+    CloseAnalysis { range, error_bound, blame, warnings, .. } = found
+    shared_part = Analysis { range, error_bound, blame, warnings }
+
+    var lines = lines_of(found.summary())
+    bound = copy lines[1].trim_prefix("error bound: ")
+    expect starts_right(edit lines, shared_part)
+    if found.relative_bound is some(relative) {
+      expect stands_for(next_line(edit lines, "relative bound: "), relative, 1)
+    }
+
+    if found.bad_input is some(bad) {
+      least = next_line(edit lines, "worst error: at least ")
+      expect stands_for(least, bad.least_error, -1)
+
+      (_, error) = outcome(case.formula, samples_at(bad.values), case.precision)
+      expect error.minus(value_of(least)).is_at_least(0.0)
+      expect error.minus(value_of(bound)).is_at_most(0.0)
+    }
+
+    expect lines == last_lines(shared_part)
+  }
 }
