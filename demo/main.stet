@@ -1,7 +1,6 @@
 // Analyzes three formulas that lose accuracy, and prints a better version of each.
 
-import printf
-import roundoff { Input, Precision, analyze, improve, parse }
+import roundoff { Analysis, Input, Precision, analyze, improve, parse }
 
 fn report(text: Str, inputs: [Input], precision: Precision) {
   formula = parse(text)
@@ -11,22 +10,19 @@ fn report(text: Str, inputs: [Input], precision: Precision) {
     Console.print("  for {input.name} from {input.low} to {input.high}")
   }
 
-  for warning in analysis.warnings { Console.print("  warning: {warning}") }
-
-  Console.print("  {describe_bound(analysis.error_bound)}")
+  print_summary(analysis)
   for blame in analysis.blame.first_items(3) {
     Console.print("  {(blame.share * 100.0).to_fixed(0).pad_start(4)}% from rounding {blame.part}")
   }
 
   if improve(formula, inputs, precision) is some(rewrite) {
     Console.print("  better: {rewrite.formula}")
-    Console.print("  {describe_bound(rewrite.analysis.error_bound)}")
+    print_summary(rewrite.analysis)
   }
 }
 
-fn describe_bound(bound: F64) -> Text {
-  if not bound.is_finite() { return "no error bound" }
-  "error bound of about {printf.format_double(bound, 'e', 1)}"
+fn print_summary(analysis: Analysis) {
+  for line in analysis.summary().lines() { Console.print("  {line}") }
 }
 
 fn main() {
