@@ -29,7 +29,11 @@ pub spec fn Analysis.has_bound_or_warning(self) -> Bool {
 
 // A few lines for people to read, with three digits to a number. The range and the bound are
 // rounded outward, so they still hold.
-pub fn Analysis.summary(self) -> Text { summary.write(@range, @error_bound, @blame, @warnings) }
+pub fn Analysis.summary(self) -> Text {
+  claim result.ends_with(summary.lines_for(@warnings))
+
+  summary.write(@range, @error_bound, @blame, @warnings)
+}
 
 // The hazard may arise in the last operation of `part`.
 pub data Warning { hazard: Hazard, part: Formula }

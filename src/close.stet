@@ -57,6 +57,8 @@ pub spec fn CloseAnalysis.has_bound_or_warning(self) -> Bool {
 // Like a plain analysis's summary, with the relative bound rounded up and the bad input's error
 // rounded down.
 pub fn CloseAnalysis.summary(self) -> Text {
+  claim result.ends_with(summary.lines_for(@warnings))
+
   summary.write(@range, @error_bound, @blame, @warnings, @relative_bound, @bad_input?.least_error)
 }
 

@@ -131,7 +131,7 @@ spec fn encloses(low: F64, numerator: Int, denominator: Int, high: F64) -> Bool 
 }
 
 // A finite F64's exact value, in units of the smallest one.
-spec fn units(x: F64) -> Int {
+pub spec fn units(x: F64) -> Int {
   exponent = Int((x.bits() >> 52) & 0x7ff)
   fraction = Int(x.bits() & ((1 << 52) - 1))
   size = if exponent == 0 { fraction } else { (fraction + (1 << 52)) << (exponent - 1) }

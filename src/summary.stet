@@ -8,6 +8,11 @@ import ./blame { Blame }
 import ./digits { three_digits }
 import ./range { Range }
 
+// A line for each warning, in order.
+pub spec fn lines_for(warnings: [Warning]) -> [u8] {
+  warnings.flat_map(warning => "\nwarning: {warning}".bytes)
+}
+
 pub fn write(
   range: Range?,
   error_bound: F64,
@@ -16,6 +21,8 @@ pub fn write(
   relative_bound: F64? = none,
   least_error: F64? = none,
 ) -> Text {
+  claim result.ends_with(lines_for(warnings))
+
   var text = "range: {describe_range(range)}\nerror bound: {describe_bound(error_bound)}"
   if relative_bound is some(bound) { text.add("\nrelative bound: {three_digits(bound, :up)}") }
   if least_error is some(error) {
