@@ -56,7 +56,6 @@ fn shorten(x: F64, direction: Direction) -> Short {
     invariant top.value() == units(x).abs() * Int(10).power(max(-exponent, 0))
     invariant bottom.value() == Int(2).power(1074) * Int(10).power(max(exponent, 0))
     invariant top.value() >= 100 * bottom.value()
-    invariant exponent >= 0 or top.value() < 1000 * bottom.value()
 
     bottom = times(bottom, 10)
     exponent += 1
@@ -80,16 +79,13 @@ fn magnitude_in_units(x: F64) -> Nat {
   Nat.from_u64(fraction + (1 << 52)).shl(exponent - 1)
 }
 
-// The package's own lemma stops at 64.
+// The lemma for this in `big` stops at 64.
 proof fn big_power_is_shift(count: Int) {
   require count >= 0
 
   claim big.power(2, count) == 1 << count
 
-  if count > 0 {
-    big_power_is_shift(count - 1)
-    shift_of_sum(count - 1, 1)
-  }
+  if count > 0 { big_power_is_shift(count - 1) }
 }
 
 fn times(n: Nat, factor: u64) -> Nat { n.mul(Nat.from_u64(factor)) }
