@@ -172,3 +172,17 @@ test "a real warning doesn't take the pieces that would clear a false one" {
   expect warnings(closely("sqrt(x) + 1 / (x * x - x + 1)", inputs, :single, 20))
     == "possible square root of a negative number in sqrt(x)"
 }
+
+test "a range that spans zero is cut, though its halves mirror each other" {
+  text = "x * x / (x * x + y)"
+  inputs = [real("x", -1000, 1000), real("y", 1, 2)]
+  expect 8e-8 < closely(text, inputs, :single).error_bound < 1e-6
+  expect closely(text, [float("x", -1000, 1000), float("y", 1, 2)], :single).error_bound < 1e-6
+  expect closely(text, [real("x", -999, 1000), real("y", 1, 2)], :single).error_bound < 1e-6
+  expect closely(text, inputs, :double).error_bound < 2e-15
+  expect closely("x / sqrt(x * x + y * y)", inputs, :single).error_bound < 1e-6
+
+  x = real("x", -100, 100)
+  expect closely("x / (x * x + y)", [x, real("y", 1, 1e6)], :single).error_bound < 1e-6
+  expect closely("x * y / (x * x + 1)", [x, real("y", 0.001, 1000)], :single).error_bound < 1e-3
+}
