@@ -148,30 +148,54 @@ fn Problem.cell(self, take ranges: List<Input>) -> Cell {
   }
 }
 
-// Tries cutting a few suspects, and returns the halves whose bounds add up to the least. Going by
-// the larger bound would stall, where only cuts of two inputs together can lower it.
 fn Problem.best_cut(self, cell: Cell) -> (Cell, Cell)? {
   claim if cell.piece.is_sound(@formula, @precision) and result is some(halves) {
     @can_replace(cell, halves)
   }
 
-  var best: (Cell, Cell)? = none, tries = 0
-  for at in cell.suspects {
-    halves = @cut(cell, at) else continue
-    if best is none or best is some(so_far) and total_bound(halves) < total_bound(so_far) {
-      best = halves
-    }
-
-    // Infinite bounds can't show which cut comes closer to clearing a warning.
-    tries += 1
-    if tries == max_tries or not cell.piece.warnings.is_empty() { break }
+  for at in @favorites(cell) + cell.suspects {
+    if @cut(cell, at) is some(halves) { return halves }
   }
 
-  best
+  none
 }
 
-fn total_bound(halves: (Cell, Cell)) -> F64 {
-  halves.0.piece.error_bound + halves.1.piece.error_bound
+// Tries a few suspects, and returns them with the best to cut first.
+fn Problem.favorites(self, cell: Cell) -> List<Int> {
+  // Infinite bounds can't show which cut comes closer to clearing a warning.
+  if not cell.piece.warnings.is_empty() or cell.suspects.size == 1 { return [] }
+
+  var tries = List<(Int, F64)>()
+  for at in cell.suspects {
+    if tries.size == max_tries { break }
+    tries.push((at, @outer_bounds(cell, at) else continue))
+  }
+
+  tries.sort_by(((_, bounds)) => bounds)
+  tries.map(((at, _)) => at)
+}
+
+// Adds up the bounds at the two ends of an input's range, or returns none if it can't be cut.
+//
+// Each end is a quarter, since halves can mirror each other, as they do around zero, and then a cut
+// that's needed shows no gain. Going by the larger bound would stall too, where only cuts of two
+// inputs together can lower it.
+fn Problem.outer_bounds(self, cell: Cell, at: Int) -> F64? {
+  whole = @inputs[at].range(@precision)
+  (lower, upper) = try cut.halves(cell.piece.inputs[at], whole, @precision)
+  lowest = cut.halves(lower, whole, @precision).map(parts => parts.0) else lower
+  highest = cut.halves(upper, whole, @precision).map(parts => parts.1) else upper
+  @bound_with(cell, at, lowest) + @bound_with(cell, at, highest)
+}
+
+// Returns the bound that a cell would get if one of its ranges were narrowed to `input`.
+fn Problem.bound_with(self, cell: Cell, at: Int, input: Input) -> F64 {
+  ranges = cell.suspects.map(used => if used == at { input } else { cell.piece.inputs[used] })
+  (graph, root) = Graph.of(@formula, ranges, @precision) catch _ {
+    panic("each part of an accepted range is acceptable")
+  }
+
+  min(graph.estimate(root).error(), cell.piece.error_bound)
 }
 
 fn Problem.cut(self, cell: Cell, at: Int) -> (Cell, Cell)? {
