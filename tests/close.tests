@@ -186,3 +186,15 @@ test "a range that spans zero is cut, though its halves mirror each other" {
   expect closely("x / (x * x + y)", [x, real("y", 1, 1e6)], :single).error_bound < 1e-6
   expect closely("x * y / (x * x + 1)", [x, real("y", 0.001, 1000)], :single).error_bound < 1e-3
 }
+
+test "plain terms in a sum don't keep a fraction's input from being cut" {
+  r = real("r", 1, 1e6)
+  inputs = ["a", "b", "c", "d"].map(name => real(name, 0, 100)) + [r]
+  expect 6e-5 < closely("a + b + c + d + 1 / (r - 0.5)", inputs, :single).error_bound < 1e-4
+  expect closely("1 / (r - 0.5) + a + b + c + d", inputs, :single).error_bound < 1e-4
+  expect closely("a + b + c + d + 1 / (r - 0.5)", inputs, :double).error_bound < 2e-13
+
+  twelve = List.filled_by(12, i => real("y{i}", 0, 100))
+  sum = twelve.map(input => input.name).join(" + ")
+  expect closely("{sum} + 1 / (r - 0.5)", twelve + [r], :single).error_bound < 6e-4
+}

@@ -25,6 +25,15 @@ test "a rewrite that only beat a loose bound isn't offered" {
   }
 }
 
+test "plain terms in a sum don't make a rewrite look better than it is" {
+  text = "(p - q) / n + a + b + c"
+  inputs = [real("p", 0, 1), real("q", 0, 1), real("n", 1, 1e9)]
+    + ["a", "b", "c"].map(name => real(name, 0, 100))
+  bound = analyze_closely(parse(text), inputs, :single, 1000).error_bound
+  expect 3.7e-5 < bound < 5e-5
+  expect (best(text, inputs)?.analysis.error_bound else 0.0) < bound
+}
+
 test "a formula that's undefined somewhere gets no rewrite" {
   expect best("1 / (x - 1)", [real("x", 0, 3)]) is none
 
