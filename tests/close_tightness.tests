@@ -69,3 +69,27 @@ test "a range that spans zero gets about as tight a bound as cutting it by hand"
   precision = pick(edit rng, [Precision.single, :double])
   expect_as_good_as_by_hand(text, inputs, precision, center, margin: 2.0)
 }
+
+test "a fraction among plain terms gets about as tight a bound as cutting it by hand" (seed: u32) {
+  var rng = random.new(seed)
+  is_exact = rng.chance(0.3)
+  var inputs: List<Input> = [
+    Input { name: "r", low: 1, high: size_between(edit rng, 10, 30), is_exact },
+    Input { name: "p", low: 0, high: 1, is_exact },
+    Input { name: "q", low: 0, high: 0.5, is_exact },
+  ]
+
+  fractions = ["1 / (r - 0.5)", "(p - q) / r", "p / (r - q)", "1 / sqrt(r - q)", "r / (r + 1)"]
+  var terms: List<Text> = [pick(edit rng, fractions)]
+  for at in 0..rng.between(3, 16) {
+    high = size_between(edit rng, 2, 10)
+    low = pick(edit rng, [0.0, 1.0, -high])
+    inputs.push(Input { name: "t{at}", low, high, is_exact })
+    terms.push(pick(edit rng, ["t{at}", "t{at}", "3 * t{at}"]))
+  }
+
+  rng.shuffle(edit terms)
+  text = "0" + terms.map(term => if rng.chance(0.7) { " + {term}" } else { " - {term}" }).join("")
+  precision = pick(edit rng, [Precision.single, :double])
+  expect_as_good_as_by_hand(text, inputs, precision, center: 1.0, margin: 1.25)
+}
