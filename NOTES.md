@@ -32,6 +32,7 @@ The first six hold for the close analysis and search too. Rules 1 and 8 hold for
 
 In a close analysis or search:
 - A limit below 1 is refused. There's at least one piece and no more than the limit, with the largest bound first.
+- The cuts needn't be the best. But a range that spans zero, or the input of a fraction among any number of plain terms, gets about as tight a bound as cutting it by hand would give.
 - Cutting stops short of the limit if the bound is zero, or no piece can be cut. Pieces aren't spent on the range or the relative bound.
 - A piece never has a larger bound than the one that it was cut from, so its bound can be below what the plain analysis gives for its ranges.
 - With a limit of 1, the range, bound, blame and warnings are those of the plain analysis.

@@ -9,6 +9,10 @@ import ./graph { Graph, Id, Node }
 // occurs.
 pub data Blame { part: Formula, share: F64 }
 
+// The share of the root's bound that passes through a node, and the part of that which comes from
+// the node's own rounding.
+pub data Portion { whole: F64 = 0.0, own: F64 = 0.0 }
+
 // How much of the root's bound passes through each of each node's bounds.
 type ShareTable = SideTable<Id, Shares>
 
@@ -35,28 +39,42 @@ pub fn rank(graph: Graph, root: Id) -> List<Blame> {
 
   if not 0.0 < graph.estimate(root).error() < F64.infinity() { return [] }
 
-  // Each node's share is passed down to its operands, which come before it in the graph.
-  var shares = ShareTable.filled(graph.entries, no_shares), blame = List<Blame>()
-  shares[root][Int(Measure.absolute)] = 1.0
-  for id: Id, entry in reverse graph.entries {
-    :bounded(bounds) = entry.estimate else panic("a bounded root has bounded parts")
-    [absolute_share, ratio_share, floor_share] = shares[id]
-    var share = pass_down(edit shares, entry.node, bounds.error, absolute_share)
-    if bounds.relative is some(relative) {
-      share += pass_down(edit shares, entry.node, relative.ratio, ratio_share)
-      share += pass_down(edit shares, entry.node, relative.floor, floor_share)
-    }
-
+  portions = apportion(graph, root)
+  var blame = List<Blame>()
+  for id: Id, entry in graph.entries {
+    share = portions[id].own
     if share > 0.0 {
       blame.push(Blame { part: entry.formula.value, share: min(share, 1.0) })
     }
   }
 
   // Ties stay in the order in which a program would reach them.
-  blame.reverse()
   blame.sort_by(culprit => -culprit.share)
   if not adds_up(blame) { panic("each error's shares add up to 1, so the blame's do") }
   blame
+}
+
+// Finds each node's portion of the root's bound. They're all zero if that's zero or infinite.
+pub fn apportion(graph: Graph, root: Id) -> SideTable<Id, Portion> {
+  var portions = SideTable<Id, Portion>.filled(graph.entries, Portion {})
+  if not 0.0 < graph.estimate(root).error() < F64.infinity() { return portions }
+
+  // Each node's share is passed down to its operands, which come before it in the graph.
+  var shares = ShareTable.filled(graph.entries, no_shares)
+  shares[root][Int(Measure.absolute)] = 1.0
+  for id: Id, entry in reverse graph.entries {
+    :bounded(bounds) = entry.estimate else panic("a bounded root has bounded parts")
+    [absolute_share, ratio_share, floor_share] = shares[id]
+    var own = pass_down(edit shares, entry.node, bounds.error, absolute_share)
+    if bounds.relative is some(relative) {
+      own += pass_down(edit shares, entry.node, relative.ratio, ratio_share)
+      own += pass_down(edit shares, entry.node, relative.floor, floor_share)
+    }
+
+    portions[id] = Portion { whole: shares[id].sum(), own }
+  }
+
+  portions
 }
 
 // Gives a node's operands their parts of a share, and returns the part that's the node's own.

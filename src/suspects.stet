@@ -1,33 +1,40 @@
 // Guesses which inputs are worth cutting, in one pass down a graph. Trying them all would take time
 // in proportion to the square of a formula's size. A poor guess only costs a looser answer.
 
+import ./blame
 import ./estimate { Estimate }
 import ./formula { Operator }
 import ./graph { Graph, Id }
 
-// The ranges to be narrowed are those that cause warnings, or the root's if none does. A node is
-// behind this `share` of their width, and reaches them by this many `routes`.
+// The ranges to be narrowed are those that cause warnings, or if none does, those that set the size
+// of the bound. A node is behind this `share` of their width, and reaches the warnings by this many
+// `routes`.
 data Influence { share: F64 = 0.0, routes: F64 = 0.0 }
 
 const source = Influence { share: 1.0, routes: 1.0 }
 
 // An input with one route can't make a range too wide, so cutting it seldom clears a warning. It
-// still gets a turn, since that can lower a bound or show where a real warning is.
+// still gets a turn, since that can show where a real warning is.
 const lone_input_weight = 1.0 / 64.0
 
 // Returns the names that the formula uses, with the most promising first.
 pub fn ranked(graph: Graph, root: Id) -> List<Text> {
   var influences = SideTable<Id, Influence>.filled(graph.entries, Influence {})
-  if graph.estimate(root) is :bounded(_) { influences[root] = source }
-
+  portions = blame.apportion(graph, root)
   var scores = List<(Text, F64)>()
   for id: Id, entry in reverse graph.entries {
     match (entry.estimate, entry.node) {
       (:unbounded(_, some(:zero_divisor)), :binary(_, _, divisor)) =>
         influences[divisor].add(source)
       (:unbounded(_, some(_)), _) => influences[id].add(source)
+      // These magnify all of their error by the most that any value of this operand could.
+      (:bounded(_), :binary(:divide, _, operand) | :square_root(operand)) =>
+        influences[operand].share += portions[id].whole * spread(graph.estimate(operand))
       else => {}
     }
+
+    // A rounding is charged at the node's largest value.
+    influences[id].share += portions[id].own * spread(entry.estimate)
 
     own = influences[id]
     match entry.node {
@@ -55,19 +62,23 @@ fn Influence.add(edit self, other: Influence, part: F64 = 1.0) {
   @routes += other.routes
 }
 
-// A factor that reaches zero spans endless powers of ten. Counting it as just wide lets the other
-// factors be cut too.
-const width_with_zero = 4.0
-
 // Returns how much an operand widens an operation's range. Two such widths have a finite sum.
 fn width(operand: Estimate, operator: Operator) -> F64 {
   range = operand.exact() else return 0.0
-  if range.low == range.high { return 0.0 }
   match operator {
     :add | :subtract => min(range.high - range.low, F64.max_value()) / 2.0
-    :multiply | :divide => {
-      ratio = range.largest_magnitude() / range.smallest_magnitude()
-      if ratio.is_finite() { ratio.ln() } else { width_with_zero }
-    }
+    :multiply | :divide => spread(operand)
   }
+}
+
+// A range that reaches zero spans endless powers of ten. Counting it as just wide lets the others
+// be cut too.
+const spread_with_zero = 4.0
+
+// Returns the logarithm of the ratio between a node's largest and smallest magnitudes.
+fn spread(estimate: Estimate) -> F64 {
+  range = estimate.exact() else return 0.0
+  if range.low == range.high { return 0.0 }
+  ratio = range.largest_magnitude() / range.smallest_magnitude()
+  if ratio.is_finite() { ratio.ln() } else { spread_with_zero }
 }
