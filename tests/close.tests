@@ -198,3 +198,18 @@ test "plain terms in a sum don't keep a fraction's input from being cut" {
   sum = twelve.map(input => input.name).join(" + ")
   expect closely("{sum} + 1 / (r - 0.5)", twelve + [r], :single).error_bound < 6e-4
 }
+
+test "an unused range doesn't change the summary, the pieces or the bad input" {
+  (text, z) = ("a * b / (a + b)", real("z", 0, 1))
+  used = [real("a", 1, 1e6), real("b", 1, 1e6)]
+  alone = closely(text, used, :single)
+  beside = closely(text, each([z] + used, used + [z]), :single)
+  expect beside.summary() == alone.summary()
+  expect beside.pieces.map(piece => piece.inputs.filter(input => input != z))
+    == alone.pieces.map(piece => piece.inputs)
+  for name in ["a", "b"] {
+    expect beside.bad_input?.values[name] == alone.bad_input?.values[name]
+  }
+
+  expect closely(text, used + [real("z", 1, 0)], :single) fails :invalid_range("z")
+}
