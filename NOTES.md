@@ -16,6 +16,7 @@ The first six hold for the close analysis and search too. Rules 1 and 8 hold for
 9. Raising the limit on pieces never loosens the bound or widens the range, and the same call always gives the same answer.
 10. Each number in a summary is within 1% of the one that it stands for, however large or small that is.
 11. A summary leaves out no warning.
+12. Adding, moving or removing an acceptable range that the formula doesn't use changes nothing in any answer but that name's own entries.
 
 ## Other rules
 - Blame goes to the operation whose rounding made the error. Subtracting nearly equal numbers is itself exact, so the blame falls on whatever rounded its operands.
@@ -28,7 +29,7 @@ The first six hold for the close analysis and search too. Rules 1 and 8 hold for
 - Constants are merged only if the result is exactly an F64.
 - A rewrite has at most four times as many nodes as the original. In a long sum or product, terms are only paired within about eight places of each other.
 - An exact input's ends needn't be floats. Only the floats between them count, for the range, the warnings and what a rewrite has to equal.
-- A range for a name that the formula doesn't use is checked, and otherwise ignored.
+- A range for a name that the formula doesn't use is still checked. In a close analysis, it has its whole range in each piece, and its lowest allowed value in the bad input.
 
 In a close analysis or search:
 - A limit below 1 is refused. There's at least one piece and no more than the limit, with the largest bound first.

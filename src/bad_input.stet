@@ -27,37 +27,51 @@ pub fn find(formula: Formula, pieces: [Piece], precision: Precision) -> BadInput
   claim succeeds == are_acceptable(formula, pieces[0].inputs, precision)
 
   (graph, root) = Graph.of(formula, pieces[0].inputs, precision)
+
+  // Nothing is drawn for an unused input, since that would change what's drawn for the others.
+  var used = List<Int>()
+  for position, input in pieces[0].inputs {
+    if graph.uses(input.name) { used.push(position) }
+  }
+
   draws = base_draws + pieces.size
   var rng = random.new(0), home = 0, at = 0
-  var worst = BadInput { values: draw_point(edit rng, pieces[0], precision), least_error: 0.0 }
+  var worst = draw_point(edit rng, pieces[0], used, precision), worst_error = 0.0
   for _ in 0..draws {
-    values = draw_point(edit rng, pieces[at], precision)
-    error = least_error(graph, root, values, precision)
-    if error > worst.least_error {
-      worst = BadInput { values, least_error: error }
+    point = draw_point(edit rng, pieces[at], used, precision)
+    error = least_error(graph, root, point, precision)
+    if error > worst_error {
+      worst = point
+      worst_error = error
       home = at
     }
 
     // A piece whose bound has been reached has nothing worse, and nor do those after it.
     at += 1
-    if at == pieces.size or pieces[at].error_bound <= worst.least_error { at = 0 }
+    if at == pieces.size or pieces[at].error_bound <= worst_error { at = 0 }
   }
 
   // The second stage improves on that point, by drawing one value at a time again.
-  used = pieces[home].inputs.filter(input => graph.uses(input.name))
   for _ in 0..draws {
-    input = rng.choice(used) else break
-    var values = worst.values
-    values[input.name] = draw(edit rng, input, precision)
-    error = least_error(graph, root, values, precision)
-    if error > worst.least_error { worst = BadInput { values, least_error: error } }
+    input = pieces[home].inputs[rng.choice(used) else break]
+    var point = worst
+    point[input.name] = draw(edit rng, input, precision)
+    error = least_error(graph, root, point, precision)
+    if error > worst_error {
+      worst = point
+      worst_error = error
+    }
   }
 
-  worst
+  values = Map.of(pieces[0].inputs, input => {
+    (input.name, worst.get(input.name) else input.range(precision).low)
+  })
+
+  BadInput { values, least_error: worst_error }
 }
 
-fn draw_point(edit rng: Rng, piece: Piece, precision: Precision) -> Map<Text, F64> {
-  Map.of(piece.inputs, input => (input.name, draw(edit rng, input, precision)))
+fn draw_point(edit rng: Rng, piece: Piece, used: [Int], precision: Precision) -> Map<Text, F64> {
+  Map.of(used, at => (piece.inputs[at].name, draw(edit rng, piece.inputs[at], precision)))
 }
 
 fn draw(edit rng: Rng, input: Input, precision: Precision) -> F64 {
