@@ -213,3 +213,13 @@ test "an unused range doesn't change the summary, the pieces or the bad input" {
 
   expect closely(text, used + [real("z", 1, 0)], :single) fails :invalid_range("z")
 }
+
+test "in double precision, the worst error includes the inputs' own rounding" {
+  (text, inputs, least): (Str, List<Input>, F64) = each(
+    ("1 / (x - 1)", [real("x", 1.000001, 2)], 3e-5),
+    ("x - y", [real("x", 1, 2), real("y", 1, 2)], 1e-16),
+  )
+
+  bad = closely(text, inputs, :double).bad_input else panic("no bad input")
+  expect bad.least_error >= least
+}
