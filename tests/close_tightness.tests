@@ -1,9 +1,9 @@
-// A close analysis should do about as well as someone who knows which input matters, and cuts it by
-// hand. Where to cut is a guess, so these tests keep to kinds of formula that it has to get right.
+// How near a close analysis's bound and its bad input come to the worst error. Where to cut and
+// what to draw are guesses, so these tests keep to kinds of formula that it has to get right.
 
 import random { Rng }
 import roundoff { Formula, Input, Precision, analyze, analyze_closely, parse }
-import ./cases { pick }
+import ./cases { pick, real }
 
 // Cuts the first input at `center`, and on each side of it at distances that shrink by a factor of
 // 4. Returns the largest of the plain bounds.
@@ -92,4 +92,24 @@ test "a fraction among plain terms gets about as tight a bound as cutting it by 
   text = "0" + terms.map(term => if rng.chance(0.7) { " + {term}" } else { " - {term}" }).join("")
   precision = pick(edit rng, [Precision.single, :double])
   expect_as_good_as_by_hand(text, inputs, precision, center: 1.0, margin: 1.25)
+}
+
+// The differences here are exact, so almost all of the error is from rounding x and y.
+test "a bad input comes near a bound that's due to rounding the inputs" (seed: u32) {
+  var rng = random.new(seed)
+  for precision in Precision.all {
+    scale = F64(1.0).ldexp(rng.between(-precision.max_exponent / 4, precision.max_exponent / 4))
+    sign = pick(edit rng, [scale, -scale])
+    inputs = [("x", 1.5), ("y", 1.0)].map(((name, start)) => {
+      ends = [sign * (start + 0.1 * rng.float()), sign * (start + 0.4)].sorted()
+      real(name, ends[0], ends[1])
+    })
+
+    formula = parse(pick(edit rng, ["x", "-x * 2", "x - y", "(y - x) / 4", "1 / (x - y)"]))
+    close = analyze_closely(formula, inputs, precision, 50)
+    least = close.bad_input?.least_error else panic("no bad input")
+    if least < close.error_bound / 4.0 {
+      panic("{formula} in {precision.name} reaches {least} of {close.error_bound}, for {inputs}")
+    }
+  }
 }
