@@ -12,7 +12,7 @@ The first six hold for the close analysis and search too. Rules 1 and 8 hold for
 5. The blame accounts for the whole bound, with the largest share first.
 6. A range or a constant that makes no sense is refused, and never gets a bound.
 7. Every combination of inputs that my ranges allow lies in some piece, and its true error is within that piece's bound.
-8. The bad input's true error is at least the number reported, and no input's relative error exceeds the relative bound.
+8. The bad input, with its remainders, is within my ranges, and its true error is at least the number reported. No input's relative error exceeds the relative bound.
 9. Raising the limit on pieces never loosens the bound or widens the range, and the same call always gives the same answer.
 10. Each number in a summary is within 1% of the one that it stands for, however large or small that is.
 11. A summary leaves out no warning.
@@ -40,7 +40,7 @@ In a close analysis or search:
 - A piece has a range for every input, within mine. An exact input has a float in every piece, and the gaps between its floats needn't be covered. An input that the formula doesn't use is never cut.
 - The bound is the largest of the pieces', the warnings are those that some piece still has, each once, and the blame is measured in the first piece. Warnings are in the order of calculation, and a part can get two kinds from different pieces.
 - There's no relative bound if there's a warning, the true value may be zero, or no finite one is found.
-- There's a bad input exactly when there's no warning. It has an allowed value for every input. Those are F64s, so in double precision they have no rounding of their own. The number reported can fall well short of the true error, down to 0, where errors almost cancel or a step's error is near the smallest F64.
+- There's a bad input exactly when there's no warning. It has a value and a remainder for every input. The input is their exact sum, which rounds to the value in double precision. The remainder is 0 for an exact input, an unused one, and in the other precisions. It's also 0 below about 1e-307, where it would be too small for an F64. The number reported can fall well short of the true error, down to 0, where errors almost cancel or a step's error is near the smallest F64.
 - A rewrite is offered only if its close bound is strictly smaller than my formula's at that limit. If the plain search's rewrite would qualify, one at least as good is offered. Only one version is judged, which is picked over the whole ranges. Where those give a false warning that the formula is undefined, only the parts below it are rewritten.
 
 In a summary:

@@ -2,7 +2,7 @@
 // points at random, from a fixed seed so that the same call gives the same answer.
 
 import random { Rng }
-import ./deviation { least_error }
+import ./deviation { Real, least_error }
 import ./formula { Formula }
 import ./graph { Graph }
 import ./inputs { Input, are_acceptable }
@@ -13,7 +13,11 @@ import ./range { Range }
 pub data BadInput {
   // An allowed value for each input.
   values: Map<Text, F64>,
-  // The true error at those values is at least this.
+  // An input is the exact sum of its value and its remainder, so it can lie between two F64s. The
+  // sum is within the range, and rounds to the value. The remainder is 0 for an exact input, and in
+  // any precision but double.
+  remainders: Map<Text, F64>,
+  // The true error at those inputs is at least this.
   least_error: F64,
 }
 
@@ -63,30 +67,48 @@ pub fn find(formula: Formula, pieces: [Piece], precision: Precision) -> BadInput
     }
   }
 
-  values = Map.of(pieces[0].inputs, input => {
-    (input.name, worst.get(input.name) else input.range(precision).low)
-  })
+  var values = Map<Text, F64>(), remainders = Map<Text, F64>()
+  for input in pieces[0].inputs {
+    real = worst.get(input.name) else Real { value: input.range(precision).low }
+    values[input.name] = real.value
+    remainders[input.name] = real.remainder
+  }
 
-  BadInput { values, least_error: worst_error }
+  BadInput { values, remainders, least_error: worst_error }
 }
 
-fn draw_point(edit rng: Rng, piece: Piece, used: [Int], precision: Precision) -> Map<Text, F64> {
+fn draw_point(edit rng: Rng, piece: Piece, used: [Int], precision: Precision) -> Map<Text, Real> {
   Map.of(used, at => (piece.inputs[at].name, draw(edit rng, piece.inputs[at], precision)))
 }
 
-fn draw(edit rng: Rng, input: Input, precision: Precision) -> F64 {
+// Rounding a real input costs the most when it's almost halfway between two floats.
+fn draw(edit rng: Rng, input: Input, precision: Precision) -> Real {
   range = input.range(precision)
-  value = draw_real(edit rng, range)
-  float = precision.round(value)
+  value = draw_value(edit rng, range)
+  is_above = rng.chance(0.5)
+  if precision is :double and not input.is_exact {
+    return Real {
+      value,
+      remainder: almost_halfway(value, if is_above { range.high } else { range.low }),
+    }
+  }
 
-  // Rounding a real input costs the most when it's almost halfway between two floats.
+  float = precision.round(value)
   offset = if input.is_exact { 0.0 } else { 0.999 * precision.rounding_error(value) }
-  (if rng.chance(0.5) { float + offset } else { float - offset }).clamp(range.low, range.high)
+  Real {
+    value: (if is_above { float + offset } else { float - offset }).clamp(range.low, range.high),
+  }
+}
+
+// Returns just under half of the step from `value` to the next F64 toward `end`, so that their sum
+// still rounds to `value`. That's 0 at the end itself, and where the step is too small to divide.
+fn almost_halfway(value: F64, end: F64) -> F64 {
+  ((value.nextafter(end) - value) / 2.0).nextafter(0.0)
 }
 
 // The error is often largest near an end, and an even draw from a wide range would miss its small
 // values. So this draws evenly, near an end, or evenly among the F64s.
-fn draw_real(edit rng: Rng, range: Range) -> F64 {
+fn draw_value(edit rng: Rng, range: Range) -> F64 {
   (near, far) = if rng.chance(0.5) { (range.low, range.high) } else { (range.high, range.low) }
   fraction = rng.float()
   value = match rng.below(3) {

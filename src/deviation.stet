@@ -12,16 +12,19 @@ import ./outward { sum_residual }
 import ./precision { Precision }
 import ./range { Range }
 
+// An input's true value, which is the exact sum of these two, and rounds as `value` does.
+pub data Real { value: F64, remainder: F64 = 0.0 }
+
 // The true value, less the program's `float`, is in `offset`.
 data Value { float: F64, offset: Range }
 
 // Returns a number that the true error is sure to reach, at a point where there's no warning.
-pub fn least_error(graph: Graph, root: Id, point: Map<Text, F64>, precision: Precision) -> F64 {
+pub fn least_error(graph: Graph, root: Id, point: Map<Text, Real>, precision: Precision) -> F64 {
   var values = SideTable<Id, Value>()
   for entry in graph.entries {
     value: Value? = match entry.node {
       :number(bits) => leaf(F64.from_bits(bits), precision)
-      :input(name) => leaf(point[name], precision)
+      :input(name) => leaf(point[name].value, precision).moved_by(point[name].remainder)
       :negation(operand) => values[operand].negated()
       :square_root(operand) => values[operand].sqrt(precision)
       :binary(operator, left, right) => values[left].combine(operator, values[right], precision)
@@ -39,6 +42,11 @@ fn leaf(value: F64, precision: Precision) -> Value {
   Value { float, offset: Range.point(value).plus(Range.point(-float)) }
 }
 
+// Moves the true value, and not the float.
+fn Value.moved_by(self, amount: F64) -> Value {
+  Value { ..self, offset: @offset.plus(Range.point(amount)) }
+}
+
 fn Value.truth(self) -> Range { Range.point(@float).plus(@offset) }
 fn Value.negated(self) -> Value { Value { float: -@float, offset: @offset.negated() } }
 
@@ -53,9 +61,8 @@ fn Value.combine(self, operator: Operator, y: Value, precision: Precision) -> Va
 
 // x + y - r = (x' + y' - r) + d + e
 fn Value.plus(self, y: Value, precision: Precision) -> Value {
-  sum = leaf(@float + y.float, precision)
-  residual = sum.offset.plus(Range.point(sum_residual(@float, y.float)))
-  Value { ..sum, offset: residual.plus(@offset.plus(y.offset)) }
+  sum = leaf(@float + y.float, precision).moved_by(sum_residual(@float, y.float))
+  Value { ..sum, offset: sum.offset.plus(@offset.plus(y.offset)) }
 }
 
 // xy - r = (x'y' - r) + x'e + dy

@@ -1,6 +1,6 @@
 import random
 import ../tests/cases { names, pick, random_chain, random_formula, real }
-import ../tests/model { outcome, samples_at }
+import ../tests/model { outcome, sample_of }
 import ./exact { Fraction, awkward_float, short_or_long }
 import ./formula { Formula }
 import ./parser
@@ -10,7 +10,20 @@ fn errors_at(formula: Formula, point: Map<Text, F64>, precision: Precision) -> (
   (graph, root) = Graph.of(formula, point.map((name, x) => real(name, x, x)), precision)
   if graph.estimate(root) is not :bounded(_) { return none }
 
-  (least_error(graph, root, point, precision), outcome(formula, samples_at(point), precision).1)
+  found_and_true(graph, root, point.map((name, value) => (name, Real { value })), precision)
+}
+
+fn found_and_true(
+  graph: Graph,
+  root: Id,
+  point: [(Text, Real)],
+  precision: Precision,
+) -> (F64, Fraction) {
+  samples = Map.of(point, ((name, x)) => (name, sample_of(x.value, x.remainder)))
+  (
+    least_error(graph, root, Map.of_pairs(point), precision),
+    outcome(graph.formula(root), samples, precision).1,
+  )
 }
 
 test "each operation's error is found to many digits" {
@@ -19,6 +32,18 @@ test "each operation's error is found to many digits" {
   // With short decimals, the true value can itself be almost a float, as in the next test.
   point = Map<Text, F64>.of_pairs([("x", 2.718281828459045), ("y", 0.5772156649015329)])
   (least, error) = errors_at(formula, point, each(Precision.all)) else panic("a warning")
+  expect least > 0.0 and error.is_at_least(least) and error.is_at_most(least * (1.0 + 1e-12))
+}
+
+test "an input's remainder is followed through each operation" {
+  formula = parser.parse(each("x", "x + y", "x - y", "x * y", "x / y", "sqrt(x)", "1 / (y - x)"))
+  point: List<(Text, Real)> = [
+    ("x", Real { value: 2.718281828459045, remainder: 1.4e-16 }),
+    ("y", Real { value: 3.141592653589793, remainder: -2.1e-16 }),
+  ]
+
+  (graph, root) = Graph.of(formula, [real("x", 2, 3), real("y", 3.1, 4)], :double)
+  (least, error) = found_and_true(graph, root, point, :double)
   expect least > 0.0 and error.is_at_least(least) and error.is_at_most(least * (1.0 + 1e-12))
 }
 

@@ -108,9 +108,10 @@ test "a bad input's error is found in double precision too" {
   close = closely(text, [real("x", x, x)], :double)
   bad = close.bad_input else panic("no bad input")
   expect close.pieces.size == 1 and bad.values == Map<Text, F64>.of_pairs([("x", x)])
+  expect bad.remainders["x"] == 0.0
   expect digits * 0.99 < bad.least_error < digits * (1.0 + 1e-14)
 
-  (_, error) = outcome(parse(text), samples_at(bad.values), :double)
+  (_, error) = outcome(parse(text), samples_at(bad), :double)
   expect error.is_at_least(bad.least_error)
 }
 
@@ -221,5 +222,14 @@ test "in double precision, the worst error includes the inputs' own rounding" {
   )
 
   bad = closely(text, inputs, :double).bad_input else panic("no bad input")
-  expect bad.least_error >= least
+  (_, error) = outcome(parse(text), samples_at(bad), :double)
+  expect bad.least_error >= least and error.is_at_least(bad.least_error)
+}
+
+test "an exact input has no remainder" {
+  close = closely("x - y", [float("x", 1, 2), float("y", 1, 2)], :double)
+  bad = close.bad_input else panic("no bad input")
+  expect close.error_bound == 0.0
+    and bad.least_error == 0.0
+    and bad.remainders.values() == [0.0, 0.0]
 }

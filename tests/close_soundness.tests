@@ -74,23 +74,52 @@ test "no input's relative error exceeds the relative bound" (seed: u32) {
   expect checked == 6
 }
 
+fn expect_true_bad_input(case: Case, limit: Int) {
+  close = case.closely(limit)
+  expect (close.bad_input is none) == not close.warnings.is_empty()
+  bad = close.bad_input else return
+  expect bad.values.size == case.inputs.size and bad.remainders.size == case.inputs.size
+
+  point = samples_at(bad)
+  for input in case.inputs {
+    (value, remainder) = (bad.values[input.name], bad.remainders[input.name])
+    real = point[input.name].exact
+    expect input.low <= value <= input.high
+    expect real.is_at_least(input.low) and real.is_at_most(input.high)
+    expect value + remainder == value  // The hardware rounds their exact sum.
+    expect not input.is_exact or narrowed(value, case.precision) == value
+    expect remainder.bits() == 0 or (case.precision is :double and not input.is_exact)
+  }
+
+  (_, error) = outcome(case.formula, point, case.precision)
+  expect bad.least_error >= 0.0 and error.is_at_least(bad.least_error)
+  expect error.is_at_most(close.error_bound)
+}
+
 test "a bad input is allowed, and its true error reaches the number reported" (seed: u32) {
   var rng = random.new(seed)
   for _ in 0..8 {
-    case = random_case(edit rng)
-    close = case.closely(rng.between(1, 20))
-    expect (close.bad_input is none) == not close.warnings.is_empty()
-    bad = close.bad_input else continue
-    expect bad.values.size == case.inputs.size
-    for input in case.inputs {
-      value = bad.values[input.name]
-      expect input.low <= value <= input.high
-      expect not input.is_exact or narrowed(value, case.precision) == value
-    }
+    expect_true_bad_input(random_case(edit rng), rng.between(1, 20))
+  }
+}
 
-    (_, error) = outcome(case.formula, samples_at(bad.values), case.precision)
-    expect bad.least_error >= 0.0 and error.is_at_least(bad.least_error)
-    expect error.is_at_most(close.error_bound)
+// A remainder has the least room at a range's ends, below a power of two and near underflow.
+test "a bad input is allowed in a range of a few F64s" (seed: u32) {
+  var rng = random.new(seed)
+  for _ in 0..20 {
+    inputs = names.map(name => {
+      power = F64(1.0).ldexp(pick(edit rng, [-1074, -1022, -1021, -1020, -1015, 0, 1023]))
+      size = pick(edit rng, [power, power, 0.0, F64.max_value(), awkward_float(edit rng)])
+      middle = pick(edit rng, [size, -size])
+      var low = middle, high = middle
+      for _ in 0..rng.below(3) { low = low.nextafter(-F64.max_value()) }
+      for _ in 0..rng.below(3) { high = high.nextafter(F64.max_value()) }
+
+      Input { name, low, high }
+    })
+
+    formula = random_formula(edit rng, rng.below(3))
+    expect_true_bad_input(Case { formula, inputs, precision: :double }, rng.between(1, 4))
   }
 }
 

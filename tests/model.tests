@@ -2,7 +2,7 @@
 // the package's types, and none of its arithmetic.
 
 import half { BF16, F16 }
-import roundoff { Formula, Input, Operator, Precision, parse }
+import roundoff { BadInput, Formula, Input, Operator, Precision, parse }
 import ../src/exact { Fraction, exactly }
 
 // An input's true value, and the nearest F64.
@@ -65,8 +65,12 @@ pub fn computed_value(formula: Formula, point: Map<Text, Sample>, precision: Pre
   if narrow.is_finite() { narrow } else { none }
 }
 
-pub fn samples_at(values: Map<Text, F64>) -> Map<Text, Sample> {
-  Map.of_pairs(values.map((name, x) => (name, Sample { exact: exactly(x), nearest: x })))
+pub fn sample_of(value: F64, remainder: F64) -> Sample {
+  Sample { exact: exactly(value).plus(exactly(remainder)), nearest: value }
+}
+
+pub fn samples_at(bad: BadInput) -> Map<Text, Sample> {
+  Map.of_pairs(bad.values.map((name, x) => (name, sample_of(x, bad.remainders[name]))))
 }
 
 // Returns the sizes of the true value and of the error, at a point that has no trouble.

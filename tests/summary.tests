@@ -192,7 +192,7 @@ test "so does a close summary, and a true error lies between its two numbers" (s
       least = next_line(edit lines, "worst error: at least ")
       expect stands_for(least, bad.least_error, -1)
 
-      (_, error) = outcome(case.formula, samples_at(bad.values), case.precision)
+      (_, error) = outcome(case.formula, samples_at(bad), case.precision)
       expect error.minus(value_of(least)).is_at_least(0.0)
       expect error.minus(value_of(bound)).is_at_most(0.0)
     }

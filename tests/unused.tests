@@ -7,7 +7,11 @@ import ./close_soundness { random_case }
 fn without(take close: CloseAnalysis, name: Str) -> CloseAnalysis {
   for edit piece in close.pieces { piece.inputs.retain(input => input.name != name) }
 
-  if edit close.bad_input is some(bad) { bad.values.retain((key, _) => key != name) }
+  if edit close.bad_input is some(bad) {
+    bad.values.retain((key, _) => key != name)
+    bad.remainders.retain((key, _) => key != name)
+  }
+
   close
 }
 
