@@ -1,5 +1,5 @@
 import random
-import roundoff { Formula, Input, Precision, analyze, parse }
+import roundoff { Analysis, Formula, Input, Precision, analyze, parse }
 import ./cases { float, formula_of_each, names, pick, random_formula, random_inputs, real }
 import ./model { worst_effect }
 
@@ -112,4 +112,20 @@ test "an operation is only blamed for the kinds of loss that it can have" (seed:
 
     expect_fair_blame(parse(terms.join(" + ")).sqrt(), inputs)
   }
+}
+
+fn share_of(analysis: Analysis, text: Str) -> F64 {
+  part = parse(text)
+  analysis.blame.filter(blame => blame.part == part).sum(blame => blame.share)
+}
+
+test "a root of a difference that reaches zero is blamed on what rounded the operands" {
+  formula = parse("sqrt(a - b)")
+  rounded = analyze(formula, [real("a", 1, 2), real("b", 0, 1)], :single)
+  expect rounded.blame[0].part == :input("a") and share_of(rounded, "a - b") < 0.01
+  expect 2.44e-4 < rounded.error_bound < 3.87e-4
+  expect share_of(analyze(parse("sqrt(1 - x)"), [real("x", 0, 1)], :single), "x") > 0.99
+
+  exact = analyze(formula, [float("a", 1, 2), float("b", 0, 1)], :single)
+  expect share_of(exact, "a - b") > 0.0 and 8.9e-8 < exact.error_bound < 1.02e-7
 }
