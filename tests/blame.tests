@@ -129,3 +129,37 @@ test "a root of a difference that reaches zero is blamed on what rounded the ope
   exact = analyze(formula, [float("a", 1, 2), float("b", 0, 1)], :single)
   expect share_of(exact, "a - b") > 0.0 and 8.9e-8 < exact.error_bound < 1.02e-7
 }
+
+// Rounding a sum moves it by a unit of itself at most, and so moves its root by half a unit of
+// that.
+test "a root doesn't magnify the blame for its sum's own rounding, however near zero" (seed: u32) {
+  var rng = random.new(seed), checked = 0
+  for _ in 0..60 {
+    precision = pick(edit rng, Precision.all)
+    scale = F64(1.0).ldexp(rng.between(-precision.max_exponent / 2, precision.max_exponent / 2))
+    gap = if rng.chance(0.4) { 0.0 } else { rng.float().ldexp(-rng.below(precision.bits)) }
+    top = (1.0 - gap) * scale
+    inputs = [
+      real("a", scale, scale * (1.0 + 100.0 * rng.float())),
+      real("b", top * pick(edit rng, [0.0, 0.5, -3.0]), top),
+      real("minus_b", -top, 0),
+      real("c", 0, scale.ldexp(rng.between(-8, 8))),
+    ].map(input => Input { ..input, is_exact: rng.chance(0.3) })
+
+    sums = ["a - b", "minus_b + a", "a * 3 - b * 3", "a - b + c", "{scale} - b", "b - a"]
+    sum = parse(pick(edit rng, sums))
+    operand = if "{sum}" == "b - a" { sum.negated() } else { sum }
+    analysis = analyze(operand.sqrt(), inputs, precision)
+    range = analysis.range else continue
+    if not analysis.warnings.is_empty() { continue }
+
+    // A share is of the bound, which is looser than the worst error, so this allows 8 times that.
+    checked += 1
+    blamed = share_of(analysis, "{sum}") * analysis.error_bound
+    if blamed > 8.0 * range.high.ldexp(-precision.bits - 1) {
+      panic("{sum} can't cause {blamed} in {precision.name}, for {inputs}")
+    }
+  }
+
+  expect checked >= 30
+}
