@@ -20,6 +20,7 @@ The first six hold for the close analysis and search too. Rules 1 and 8 hold for
 
 ## Other rules
 - Blame goes to the operation whose rounding made the error. Subtracting nearly equal numbers is itself exact, so the blame falls on whatever rounded its operands.
+- Where a root is taken of a sum or a difference that may be near zero, or of its negation, that sum's own rounding isn't blamed as if the root magnified it. Near zero means that it can be under 1/16 of each term's largest magnitude, or under 1/1024 of its own.
 - An input's name is any text, but only one made of ASCII letters, digits and `_`, not starting with a digit, reads back. So twice an input named `a + b` prints as `a + b * 2`.
 - A part that occurs several times gets one warning, and one entry in the blame for all its occurrences. Equal shares are listed in the order of calculation.
 - There's no blame when the bound is zero or infinite.

@@ -64,11 +64,15 @@ pub fn apportion(graph: Graph, root: Id) -> SideTable<Id, Portion> {
   shares[root][Int(Measure.absolute)] = 1.0
   for id: Id, entry in reverse graph.entries {
     :bounded(bounds) = entry.estimate else panic("a bounded root has bounded parts")
-    [absolute_share, ratio_share, floor_share] = shares[id]
+    [absolute_share, ratio_share, floor_share, under_root_share] = shares[id]
     var own = pass_down(edit shares, entry.node, bounds.error, absolute_share)
     if bounds.relative is some(relative) {
       own += pass_down(edit shares, entry.node, relative.ratio, ratio_share)
       own += pass_down(edit shares, entry.node, relative.floor, floor_share)
+    }
+
+    if bounds.under_root is some(error) {
+      own += pass_down(edit shares, entry.node, error, under_root_share)
     }
 
     portions[id] = Portion { whole: shares[id].sum(), own }

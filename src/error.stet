@@ -2,13 +2,14 @@
 
 import ./outward { sum_up }
 
-// A node has an absolute bound, and may have a relative one, which is a ratio and a floor.
-pub type Measure = absolute | ratio | floor
+// A node has an absolute bound, and may have a relative one, which is a ratio and a floor. A sum
+// may also have a bound for its square root.
+pub type Measure = absolute | ratio | floor | under_root
 
 // A share for each of a node's bounds, in the order of Measure.
-pub type Shares = [F64; 3]
+pub type Shares = [F64; 4]
 
-pub const no_shares: Shares = [0.0; 3]
+pub const no_shares: Shares = [0.0; 4]
 
 // The total is rounded up. The shares only guide the blame, so they're rounded to the nearest. They
 // add up to 1, unless the total is zero or infinite.

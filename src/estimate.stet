@@ -24,7 +24,15 @@ pub type Estimate =
   | unbounded(Range?, Hazard?)
 
 // The true value is in `exact`, the program's is in `computed`, and they're at most `error` apart.
-pub data Bounds { exact: Range, computed: Range, error: Error, relative: Relative? }
+pub data Bounds {
+  exact: Range,
+  computed: Range,
+  error: Error,
+  relative: Relative?,
+  // Only a sum that may be near zero has this. If the two values have the same sign, the roots of
+  // their magnitudes are at most this far apart.
+  under_root: Error? = none,
+}
 
 // A node has a finite bound only if its operands do. If they do and it doesn't, it has a hazard.
 pub spec fn Estimate.is_explained(self, are_operands_bounded: Bool) -> Bool {
@@ -105,22 +113,31 @@ pub fn Estimate.sqrt(self, precision: Precision) -> Estimate {
   :bounded(x) = self else return :unbounded(exact, none)
   computed = x.computed.sqrt() else return :unbounded(exact, :negative_root)
 
-  // √x' - √x = (x' - x) / (√x' + √x), which is also at most √|x' - x|.
-  divisor = sum_down(computed.low, exact.low)
-  steepest = root_up(x.error.total)
-  carried = if divisor > 0.0 {
-    min(quotient_up(x.error.total, divisor), steepest)
-  } else {
-    steepest
-  }
-
-  // Even the smallest float has a normal root.
-  Bounds {
+  carried = through_root(x.error.total, computed.low, exact.low)
+  var unrounded = Bounds {
     exact,
     computed,
     error: Error.inherited(:absolute, carried),
     relative: x.relative?.sqrt(),
-  }.rounded(Loss { underflow: false }, precision)
+  }
+
+  // Only the absolute bound magnifies a sum's own rounding, so a tighter relative one is left
+  // alone.
+  if x.under_root is some(error)
+      and unrounded.best_absolute().total == carried
+      and error.total < carried {
+    unrounded.error = Error.inherited(:under_root, error.total)
+  }
+
+  // Even the smallest float has a normal root.
+  unrounded.rounded(Loss { underflow: false }, precision)
+}
+
+// √x' - √x = (x' - x) / (√x' + √x), which is also at most √|x' - x|.
+fn through_root(error: F64, least_computed_root: F64, least_root: F64) -> F64 {
+  divisor = sum_down(least_computed_root, least_root)
+  steepest = root_up(error)
+  if divisor > 0.0 { min(quotient_up(error, divisor), steepest) } else { steepest }
 }
 
 pub fn Estimate.combine(
@@ -180,7 +197,31 @@ fn Estimate.plus(self, right: Estimate, precision: Precision) -> Estimate {
     none
   }
 
-  Bounds { exact, computed, error, relative }.rounded(loss, precision)
+  sum = Bounds { exact, computed, error, relative }
+  sum.rounded(loss, precision, is_sum_near_zero: comes_near_zero(sum, x, y))
+}
+
+// Whether a sum of one sign can be far smaller than both of its terms can, or a tiny fraction of
+// its own largest magnitude. A sum that has both signs has no root.
+fn comes_near_zero(sum: Bounds, x: Bounds, y: Bounds) -> Bool {
+  if sum.exact.low < 0.0 < sum.exact.high { return false }
+  smallest = min(sum.exact.smallest_magnitude(), sum.computed.smallest_magnitude())
+  smallest < min(x.exact.largest_magnitude(), y.exact.largest_magnitude()) / 16.0
+    or smallest < sum.exact.largest_magnitude() / 1024.0
+}
+
+// Takes the bounds on a sum before it's rounded. A root is steep near zero, and magnifies the error
+// that's `carried` from the terms. But the sum's `own` rounding shrinks with the sum.
+fn Bounds.error_under_root(self, carried: Error, own: F64, precision: Precision) -> Error {
+  magnified = through_root(
+    carried.total,
+    root_down(@computed.smallest_magnitude()),
+    root_down(@exact.smallest_magnitude()),
+  )
+
+  // A sum can't underflow, so if rounding moves it by d, it's at least d / unit before and after.
+  // That moves its root by at most d / 2√(d / unit), which is √d × √(unit / 4).
+  carried.resized(magnified).plus_own(product_up(root_up(own), root_up(precision.unit() / 4.0)))
 }
 
 fn Estimate.times(
@@ -266,11 +307,17 @@ fn Bounds.negated(self) -> Bounds {
     computed: @computed.negated(),
     error: Error.inherited(:absolute, @error.total),
     relative: @relative?.negated(),
+    under_root: @under_root.map(error => Error.inherited(:under_root, error.total)),
   }
 }
 
 // Takes the bounds on an operation's result before it's rounded, and adds the rounding.
-fn Bounds.rounded(self, loss: Loss, precision: Precision) -> Estimate {
+fn Bounds.rounded(
+  self,
+  loss: Loss,
+  precision: Precision,
+  is_sum_near_zero: Bool = false,
+) -> Estimate {
   claim result.is_explained(true)
   claim every x: F64 {
     if @computed.low <= x <= @computed.high { result.allows(precision.round(x)) }
@@ -289,11 +336,18 @@ fn Bounds.rounded(self, loss: Loss, precision: Precision) -> Estimate {
 
   possible = loss.within_range(@computed, precision)
   own = possible.largest(@computed, precision)
-  error = @best_absolute().plus_own(own)
+  carried = @best_absolute()
+  error = carried.plus_own(own)
   if not error.total.is_finite() { return :unbounded(@exact, :overflow) }
 
   relative = @best_relative()?.rounded(own, @exact.smallest_magnitude(), possible, precision)
-  :bounded(Bounds { exact: @exact, computed: Range { low, high }, error, relative })
+  under_root = if is_sum_near_zero and own > 0.0 {
+    @error_under_root(carried, own, precision)
+  } else {
+    none
+  }
+
+  :bounded(Bounds { exact: @exact, computed: Range { low, high }, error, relative, under_root })
 }
 
 // Each kind of bound implies one of the other kind, which may be the tighter.

@@ -127,3 +127,35 @@ test "if the operands' bounds hold, so do the result's, to the last bit" (seed: 
     expect_held(left.sqrt(precision), x.truth.sqrt(), x.float.sqrt(), precision)
   }
 }
+
+// Widens an operand's ranges down to `floor`, and keeps its error.
+fn reaching(operand: Operand, floor: F64) -> Estimate {
+  Bounds { exact, computed, .. } = operand.bounds
+  :bounded(Bounds {
+    ..operand.bounds,
+    exact: Range { ..exact, low: min(exact.low, floor) },
+    computed: Range { ..computed, low: min(computed.low, floor) },
+  })
+}
+
+test "if the operands' bounds hold, so does that for the root of a sum near zero" (seed: u32) {
+  var rng = random.new(seed), checked = 0
+  for _ in 0..300 {
+    precision = pick(edit rng, Precision.all)
+    x = tight_operand(edit rng, precision)
+    y = tight_operand(edit rng, precision)
+    lowest = min(y.bounds.exact.low, y.bounds.computed.low)
+    floor = narrowed(lowest.abs().ldexp(-rng.below(40)) * F64(rng.below(2)) - lowest, precision)
+    sum = reaching(x, floor).combine(:add, :bounded(y.bounds), precision)
+    :bounded(Bounds { under_root: some(bound), .. }) = sum else continue
+    float = narrowed(x.float + y.float, precision)
+    (some(truth), some(root)) = (x.truth.plus(y.truth).sqrt(), exactly(float).sqrt()) else continue
+    checked += 1
+
+    // The model's roots are only right to 400 bits.
+    expect root.minus(truth).abs().is_at_most(bound.total.nextafter(F64.infinity()))
+    expect_held(sum.sqrt(precision), truth, float.sqrt(), precision)
+  }
+
+  expect checked >= 10
+}

@@ -132,6 +132,9 @@ pub fn Precision.rounding_error(self, value: F64) -> F64 {
   min(max(half_spacing, 5e-324), magnitude)
 }
 
+// Rounding moves a normal number by at most this fraction of the power of two at or below it.
+pub fn Precision.unit(self) -> F64 { power_of_two(-@bits) }
+
 pub fn Precision.underflow_error(self) -> F64 { @rounding_error(@smallest_normal()) }
 
 fn Precision.largest(self) -> F64 {

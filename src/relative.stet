@@ -106,8 +106,7 @@ pub fn Relative.rounded(
 ) -> Relative? {
   if own == 0.0 { return self }
 
-  // Rounding moves a normal number by at most this fraction of itself.
-  unit = F64(1.0).ldexp(-precision.bits)
+  unit = precision.unit()
   own_ratio = product_up(unit, sum_up(1.0, @ratio.total))
   if smallest > 0.0 and quotient_up(own, smallest) <= own_ratio {
     return Relative.new(@ratio.plus_own(quotient_up(own, smallest)), @floor)

@@ -130,6 +130,21 @@ test "a root of a difference that reaches zero is blamed on what rounded the ope
   expect share_of(exact, "a - b") > 0.0 and 8.9e-8 < exact.error_bound < 1.02e-7
 }
 
+test "a difference that only comes near zero isn't blamed under a root either" {
+  inputs = [real("a", each(1.000001, 1.001, 1.01), 2), real("b", 0, 1)]
+  analysis = analyze(parse("sqrt(a - b)"), inputs, :single)
+  expect analysis.blame[0].part == :input("a")
+  expect share_of(analysis, "a - b") * analysis.error_bound < 3e-8
+}
+
+test "a root of a sum that stays away from zero keeps its bound" {
+  inputs = [real("a", 1, 2), real("b", 1e3, 1e4), real("c", 1, 2)]
+  expect analyze(parse("sqrt(b * b - 4 * a * c)"), inputs, :single).error_bound
+    == 0.009371165528614223
+  expect analyze(parse("sqrt(x + 1) - sqrt(x)"), [real("x", 1e4, 1e6)], :single).error_bound
+    == 0.00018095970553489476
+}
+
 // Rounding a sum moves it by a unit of itself at most, and so moves its root by half a unit of
 // that.
 test "a root doesn't magnify the blame for its sum's own rounding, however near zero" (seed: u32) {
@@ -154,9 +169,11 @@ test "a root doesn't magnify the blame for its sum's own rounding, however near 
     if not analysis.warnings.is_empty() { continue }
 
     // A share is of the bound, which is looser than the worst error, so this allows 8 times that.
+    // A sum that stays away from zero is still charged at the root's steepest slope.
+    margin = if range.low < range.high / 32.0 { 8.0 } else { 64.0 }
     checked += 1
     blamed = share_of(analysis, "{sum}") * analysis.error_bound
-    if blamed > 8.0 * range.high.ldexp(-precision.bits - 1) {
+    if blamed > margin * range.high.ldexp(-precision.bits - 1) {
       panic("{sum} can't cause {blamed} in {precision.name}, for {inputs}")
     }
   }
