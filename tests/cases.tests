@@ -1,8 +1,9 @@
-// Random formulas, ranges and points, which lean toward cancellation, underflow and overflow.
+// Ranges for examples, and random formulas, ranges and points. The random ones lean toward
+// cancellation, underflow and overflow.
 
 import random { Rng }
 import roundoff { Formula, Input, Operator, Precision }
-import ../src/exact { exactly }
+import ../src/exact { awkward_float, exactly }
 import ./model { Sample, float_at_least, float_at_most, narrowed }
 
 pub const names: List<Text> = ["x", "y", "z", "u", "v", "w"]
@@ -155,4 +156,22 @@ fn random_sample(edit rng: Rng, input: Input, precision: Precision) -> Sample {
   // A real input can lie almost halfway between two doubles.
   spacing = exactly(nearest.nextafter(input.high) - nearest)
   Sample { exact: exactly(nearest).plus(spacing.times(exactly(0.499))), nearest }
+}
+
+pub data Case { formula: Formula, inputs: List<Input>, precision: Precision }
+
+// Some have ranges that reach across most of an F64's powers of two.
+pub fn random_case(edit rng: Rng) -> Case {
+  is_vast = rng.chance(0.2)
+  precision = if is_vast { Precision.double } else { pick(edit rng, Precision.all) }
+  inputs = if is_vast {
+    names.map(name => {
+      ends = [awkward_float(edit rng), awkward_float(edit rng)].sorted()
+      Input { name, low: ends[0], high: ends[1], is_exact: rng.chance(0.5) }
+    })
+  } else {
+    random_inputs(edit rng, precision)
+  }
+
+  Case { formula: random_formula(edit rng, rng.between(1, 7)), inputs, precision }
 }

@@ -1,10 +1,7 @@
 import roundoff { CloseAnalysis, Formula, Input, Precision, analyze, analyze_closely, parse }
 import ./cases { float, real }
+import ./helpers { closely }
 import ./model { outcome, samples_at }
-
-fn closely(text: Str, inputs: [Input], precision: Precision, limit: Int = 1000) -> CloseAnalysis {
-  analyze_closely(parse(text), inputs, precision, limit)
-}
 
 fn warnings(close: CloseAnalysis) -> Text { close.warnings.map(warning => "{warning}").join("; ") }
 

@@ -1,7 +1,7 @@
 import random
 import roundoff { CloseRewrite, Input, Precision, analyze_closely, improve, improve_closely, parse }
-import ./cases { float, pick, random_formula, random_inputs, random_point, real }
-import ./model { are_equal_at }
+import ./cases { float, pick, random_formula, random_inputs, real }
+import ./helpers { expect_valid_rewrite }
 
 fn best(text: Str, inputs: [Input], limit: Int = 1000) -> CloseRewrite? {
   improve_closely(parse(text), inputs, :single, limit)
@@ -77,10 +77,7 @@ test "a close rewrite is equal, strictly tighter, and no worse than the plain on
     rewrites += 1
     expect rewrite.analysis.error_bound < bound
     expect rewrite.analysis == analyze_closely(rewrite.formula, inputs, precision, limit)
-    expect rewrite.formula.parts().size <= 4 * formula.parts().size
-    for _ in 0..4 {
-      expect are_equal_at(formula, rewrite.formula, random_point(edit rng, inputs, precision))
-    }
+    expect_valid_rewrite(edit rng, formula, rewrite.formula, inputs, precision)
   }
 
   expect rewrites == 4

@@ -1,33 +1,10 @@
 import half
-import random { Rng }
-import roundoff { Analysis, CloseAnalysis, Formula, Input, Piece, Precision }
-import roundoff { analyze, analyze_closely, parse }
+import random
+import roundoff { Analysis, Input, Piece, analyze, analyze_closely }
 import ../src/exact { awkward_float }
-import ./cases { float, names, pick, random_formula, random_inputs, random_point }
+import ./cases { Case, float, names, pick, random_case, random_formula, random_point }
+import ./helpers { as_plain, broken_promise, closely }
 import ./model { Sample, float_at_least, narrowed, outcome, samples_at }
-import ./soundness { broken_promise }
-
-pub data Case { formula: Formula, inputs: List<Input>, precision: Precision }
-
-// Some have ranges that reach across most of an F64's powers of two.
-pub fn random_case(edit rng: Rng) -> Case {
-  is_vast = rng.chance(0.2)
-  precision = if is_vast { Precision.double } else { pick(edit rng, Precision.all) }
-  inputs = if is_vast {
-    names.map(name => {
-      ends = [awkward_float(edit rng), awkward_float(edit rng)].sorted()
-      Input { name, low: ends[0], high: ends[1], is_exact: rng.chance(0.5) }
-    })
-  } else {
-    random_inputs(edit rng, precision)
-  }
-
-  Case { formula: random_formula(edit rng, rng.between(1, 7)), inputs, precision }
-}
-
-pub fn Case.closely(self, limit: Int) -> CloseAnalysis {
-  analyze_closely(@formula, @inputs, @precision, limit)
-}
 
 fn holds(piece: Piece, point: Map<Text, Sample>) -> Bool {
   piece.inputs.all(input => {
@@ -39,17 +16,17 @@ fn holds(piece: Piece, point: Map<Text, Sample>) -> Bool {
 test "every input is in some piece, and its error is within that piece's bound" (seed: u32) {
   var rng = random.new(seed)
   for _ in 0..8 {
-    case = random_case(edit rng)
-    close = case.closely(rng.between(1, 30))
+    Case { formula, inputs, precision } = random_case(edit rng)
+    close = analyze_closely(formula, inputs, precision, rng.between(1, 30))
     for _ in 0..8 {
       // A narrow piece is where the trouble is, and a point from the whole ranges would miss it.
-      around = if rng.chance(0.5) { case.inputs } else { pick(edit rng, close.pieces).inputs }
-      point = random_point(edit rng, around, case.precision)
+      around = if rng.chance(0.5) { inputs } else { pick(edit rng, close.pieces).inputs }
+      point = random_point(edit rng, around, precision)
       pieces = close.pieces.filter(piece => holds(piece, point))
       expect not pieces.is_empty()
       for Piece { error_bound, warnings, .. } in pieces {
-        analysis = Analysis { range: close.range, error_bound, blame: [], warnings }
-        expect broken_promise(analysis, case.formula, point, case.precision) is none
+        analysis = Analysis { ..as_plain(close), error_bound, warnings }
+        expect broken_promise(analysis, formula, point, precision) is none
       }
     }
   }
@@ -59,14 +36,14 @@ test "no input's relative error exceeds the relative bound" (seed: u32) {
   var rng = random.new(seed), checked = 0
   for _ in 0..100 {
     if checked == 6 { break }
-    case = random_case(edit rng)
-    close = case.closely(rng.between(1, 20))
+    Case { formula, inputs, precision } = random_case(edit rng)
+    close = analyze_closely(formula, inputs, precision, rng.between(1, 20))
     bound = close.relative_bound else continue
     checked += 1
     expect close.warnings.is_empty() and bound.is_finite()
     for _ in 0..8 {
-      point = random_point(edit rng, pick(edit rng, close.pieces).inputs, case.precision)
-      (size, error) = outcome(case.formula, point, case.precision)
+      point = random_point(edit rng, pick(edit rng, close.pieces).inputs, precision)
+      (size, error) = outcome(formula, point, precision)
       expect error.over(size) is some(ratio) and ratio.is_at_most(bound)
     }
   }
@@ -75,23 +52,24 @@ test "no input's relative error exceeds the relative bound" (seed: u32) {
 }
 
 fn expect_true_bad_input(case: Case, limit: Int) {
-  close = case.closely(limit)
+  Case { formula, inputs, precision } = case
+  close = analyze_closely(formula, inputs, precision, limit)
   expect (close.bad_input is none) == not close.warnings.is_empty()
   bad = close.bad_input else return
-  expect bad.values.size == case.inputs.size and bad.remainders.size == case.inputs.size
+  expect bad.values.size == inputs.size and bad.remainders.size == inputs.size
 
   point = samples_at(bad)
-  for input in case.inputs {
+  for input in inputs {
     (value, remainder) = (bad.values[input.name], bad.remainders[input.name])
     real = point[input.name].exact
     expect input.low <= value <= input.high
     expect real.is_at_least(input.low) and real.is_at_most(input.high)
     expect value + remainder == value  // The hardware rounds their exact sum.
-    expect not input.is_exact or narrowed(value, case.precision) == value
-    expect remainder.bits() == 0 or (case.precision is :double and not input.is_exact)
+    expect not input.is_exact or narrowed(value, precision) == value
+    expect remainder.bits() == 0 or (precision is :double and not input.is_exact)
   }
 
-  (_, error) = outcome(case.formula, point, case.precision)
+  (_, error) = outcome(formula, point, precision)
   expect bad.least_error >= 0.0 and error.is_at_least(bad.least_error)
   expect error.is_at_most(close.error_bound)
 }
@@ -124,7 +102,7 @@ test "a bad input is allowed in a range of a few F64s" (seed: u32) {
 }
 
 test "each float of an exact input is in just one piece" {
-  close = analyze_closely(parse("x / (x * x + 0.001)"), [float("x", -1, 1)], :half, each(7, 200))
+  close = closely("x / (x * x + 0.001)", [float("x", -1, 1)], :half, each(7, 200))
   for bits in 0..=half.F16.from_f64(1.0).bits() {
     size = F64(half.F16.from_bits(bits).to_f32())
     for x in [size, -size] {
@@ -136,18 +114,19 @@ test "each float of an exact input is in just one piece" {
 test "the pieces are within the ranges, and the report sums them up" (seed: u32) {
   var rng = random.new(seed)
   for _ in 0..8 {
-    case = random_case(edit rng)
+    Case { formula, inputs, precision } = random_case(edit rng)
     limit = rng.between(1, 30)
-    close = case.closely(limit)
-    expect close == case.closely(limit) and 1 <= close.pieces.size <= limit
+    close = analyze_closely(formula, inputs, precision, limit)
+    expect close == analyze_closely(formula, inputs, precision, limit)
+      and 1 <= close.pieces.size <= limit
     for piece in close.pieces {
-      expect piece.inputs.size == case.inputs.size
+      expect piece.inputs.size == inputs.size
       for at, input in piece.inputs {
-        given = case.inputs[at]
+        given = inputs[at]
         expect input.name == given.name and input.is_exact == given.is_exact
         expect given.low <= input.low <= input.high <= given.high
-        expect not input.is_exact or float_at_least(input.low, case.precision) <= input.high
-        expect input == given or case.formula.parts().has(:input(input.name))
+        expect not input.is_exact or float_at_least(input.low, precision) <= input.high
+        expect input == given or formula.parts().has(:input(input.name))
       }
     }
 
@@ -159,7 +138,7 @@ test "the pieces are within the ranges, and the report sums them up" (seed: u32)
     expect warnings.all(warning => close.warnings.count(other => other == warning) == 1)
     expect close.warnings.all(warning => warnings.has(warning))
 
-    expect close.blame == analyze(case.formula, close.pieces[0].inputs, case.precision).blame
+    expect close.blame == analyze(formula, close.pieces[0].inputs, precision).blame
     whole = if 0.0 < close.error_bound < F64.infinity() { 1.0 } else { 0.0 }
     expect (close.blame.sum(blame => blame.share) - whole).abs() < 1e-12
   }
@@ -168,14 +147,12 @@ test "the pieces are within the ranges, and the report sums them up" (seed: u32)
 test "one piece gives the plain analysis, and more never give a worse one" (seed: u32) {
   var rng = random.new(seed)
   for _ in 0..4 {
-    case = random_case(edit rng)
-    var before = case.closely(1)
-    CloseAnalysis { range, error_bound, blame, warnings, .. } = before
-    expect Analysis { range, error_bound, blame, warnings }
-      == analyze(case.formula, case.inputs, case.precision)
+    Case { formula, inputs, precision } = random_case(edit rng)
+    var before = analyze_closely(formula, inputs, precision, 1)
+    expect as_plain(before) == analyze(formula, inputs, precision)
 
     for limit in [2, 3, 4, 5, 6, 7, 8, 20, 21] {
-      after = case.closely(limit)
+      after = analyze_closely(formula, inputs, precision, limit)
       expect after.error_bound <= before.error_bound
       if before.range is some(wide) {
         expect after.range is some(narrow) and wide.low <= narrow.low and narrow.high <= wide.high

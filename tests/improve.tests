@@ -3,6 +3,7 @@ import roundoff { Formula, Input, Precision, Range, analyze, improve, parse }
 import ./cases {
   float, pick, random_chain, random_formula, random_inputs, random_point, real, tame_inputs,
 }
+import ./helpers { expect_valid_rewrite }
 import ./model { are_equal_at }
 
 fn best(text: Str, inputs: [Input], precision: Precision = :single) -> Text {
@@ -103,14 +104,7 @@ fn has_sound_rewrite(
   rewrite = improve(formula, inputs, precision) else return false
   expect rewrite.analysis.error_bound < analyze(formula, inputs, precision).error_bound
   expect rewrite.analysis == analyze(rewrite.formula, inputs, precision)
-  expect rewrite.formula.parts().size <= 4 * formula.parts().size
-  for _ in 0..4 {
-    point = random_point(edit rng, inputs, precision)
-    if not are_equal_at(formula, rewrite.formula, point) {
-      panic("{formula} isn't {rewrite.formula} in {precision.name}, for {inputs}")
-    }
-  }
-
+  expect_valid_rewrite(edit rng, formula, rewrite.formula, inputs, precision)
   true
 }
 

@@ -1,39 +1,12 @@
 import half
 import random
-import roundoff { Analysis, Formula, Input, Precision, analyze, improve, parse }
+import roundoff { Input, Precision, analyze, improve, parse }
 import ../src/exact { awkward_float, exactly }
 import ./cases {
   names, pick, random_chain, random_formula, random_inputs, random_point, tame_inputs,
 }
-import ./model { Sample, computed_value, true_value }
-
-// Says which promise the analysis breaks at this point, if any.
-pub fn broken_promise(
-  analysis: Analysis,
-  formula: Formula,
-  point: Map<Text, Sample>,
-  precision: Precision,
-) -> Str? {
-  truth = true_value(formula, point)
-  if analysis.range is some(range) {
-    value = truth else return "an undefined value has a range"
-    if not (value.is_at_least(range.low) and value.is_at_most(range.high)) { return "out of range" }
-  }
-
-  if analysis.error_bound.is_finite() != analysis.warnings.is_empty() {
-    return "the bound and the warnings disagree"
-  }
-
-  if not analysis.warnings.is_empty() { return none }
-  (some(value), some(computed)) =
-    (truth, computed_value(formula, point, precision)) else return "a warning is missing"
-
-  if exactly(computed).minus(value).abs().is_at_most(analysis.error_bound) {
-    none
-  } else {
-    "the error exceeds the bound"
-  }
-}
+import ./helpers { broken_promise }
+import ./model { Sample, computed_value }
 
 test "the true error never exceeds the bound, and trouble always has a warning" (seed: u32) {
   var rng = random.new(seed), bounded = 0

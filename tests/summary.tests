@@ -1,17 +1,12 @@
 import random
-import roundoff { Analysis, CloseAnalysis, Formula, Input, Precision }
-import roundoff { analyze, analyze_closely, parse }
+import roundoff { Analysis, Formula, Input, Precision, analyze, analyze_closely, parse }
 import ../src/exact { Fraction, decimal, exactly }
-import ./cases { float, real }
-import ./close_soundness { random_case }
+import ./cases { Case, float, random_case, real }
+import ./helpers { as_plain, closely }
 import ./model { outcome, samples_at }
 
 fn plain(text: Str, inputs: [Input], precision: Precision) -> Text {
   analyze(parse(text), inputs, precision).summary()
-}
-
-fn close(text: Str, inputs: [Input], precision: Precision) -> Text {
-  analyze_closely(parse(text), inputs, precision, 1000).summary()
 }
 
 test "a summary has the range, the bound and the largest share" {
@@ -33,7 +28,8 @@ test "rounding can carry into the exponent" {
 test "an exact formula has zeros, and no share" {
   lines = "range: 0 to 8.00e0\nerror bound: 0"
   expect plain("x * 2", [float("x", 0, 4)], :double) == lines
-  expect close("x * 2", [float("x", 0, 4)], :double) == "{lines}\nworst error: at least 0"
+  expect closely("x * 2", [float("x", 0, 4)], :double).summary()
+    == "{lines}\nworst error: at least 0"
   expect plain("-x", [float("x", 0, 4)], :double) == "range: -4.00e0 to 0\nerror bound: 0"
 }
 
@@ -45,7 +41,7 @@ test "a formula that may be undefined has no range" {
     """
 
   expect plain("1 / (x - 1)", [real("x", 0, 3)], :single) == expected
-  expect close("1 / (x - 1)", [real("x", 0, 3)], :single) == expected
+  expect closely("1 / (x - 1)", [real("x", 0, 3)], :single).summary() == expected
 }
 
 test "either end of a range can be infinite" {
@@ -68,7 +64,7 @@ test "each warning has a line" {
 }
 
 test "a close summary adds the relative bound and the worst error" {
-  expect close("x", [real("x", 4110, 4110)], :half) == """
+  expect closely("x", [real("x", 4110, 4110)], :half).summary() == """
     range: 4.11e3 to 4.11e3
     error bound: 2.00e0
     relative bound: 4.87e-4
@@ -80,7 +76,7 @@ test "a close summary adds the relative bound and the worst error" {
 // In each of these, the nearest three digits would say something false.
 test "each number is rounded to the side on which its line stays true" {
   // The error is 0.03125, which is 0.00048804… of the value.
-  expect close("x", [real("x", 64.03125, 64.03125)], :half) == """
+  expect closely("x", [real("x", 64.03125, 64.03125)], :half).summary() == """
     range: 6.40e1 to 6.41e1
     error bound: 3.13e-2
     relative bound: 4.89e-4
@@ -96,7 +92,8 @@ test "each number is rounded to the side on which its line stays true" {
     """
 
   // The error is 0.00390625.
-  expect close("x", [real("x", 8.00390625, 8.00390625)], :half).contains("at least 3.90e-3\n")
+  close = closely("x", [real("x", 8.00390625, 8.00390625)], :half)
+  expect close.summary().contains("at least 3.90e-3\n")
 }
 
 test "no warning is left out, however many there are, and even if two read the same" {
@@ -165,8 +162,8 @@ fn lines_of(summary: Str) -> List<Text> { summary.split('\n').map(line => "{line
 test "a summary of any analysis has just its lines, with safe numbers within 1%" (seed: u32) {
   var rng = random.new(seed)
   for _ in 0..8 {
-    case = random_case(edit rng)
-    analysis = analyze(case.formula, case.inputs, case.precision)
+    Case { formula, inputs, precision } = random_case(edit rng)
+    analysis = analyze(formula, inputs, precision)
     var lines = lines_of(analysis.summary())
     expect starts_right(edit lines, analysis)
     expect lines == last_lines(analysis)
@@ -176,27 +173,24 @@ test "a summary of any analysis has just its lines, with safe numbers within 1%"
 test "so does a close summary, and a true error lies between its two numbers" (seed: u32) {
   var rng = random.new(seed)
   for _ in 0..8 {
-    case = random_case(edit rng)
-    found = case.closely(rng.between(1, 20))
-    CloseAnalysis { range, error_bound, blame, warnings, .. } = found
-    shared_part = Analysis { range, error_bound, blame, warnings }
-
-    var lines = lines_of(found.summary())
+    Case { formula, inputs, precision } = random_case(edit rng)
+    close = analyze_closely(formula, inputs, precision, rng.between(1, 20))
+    var lines = lines_of(close.summary())
     bound = copy lines[1].trim_prefix("error bound: ")
-    expect starts_right(edit lines, shared_part)
-    if found.relative_bound is some(relative) {
+    expect starts_right(edit lines, as_plain(close))
+    if close.relative_bound is some(relative) {
       expect stands_for(next_line(edit lines, "relative bound: "), relative, 1)
     }
 
-    if found.bad_input is some(bad) {
+    if close.bad_input is some(bad) {
       least = next_line(edit lines, "worst error: at least ")
       expect stands_for(least, bad.least_error, -1)
 
-      (_, error) = outcome(case.formula, samples_at(bad), case.precision)
+      (_, error) = outcome(formula, samples_at(bad), precision)
       expect error.minus(value_of(least)).is_at_least(0.0)
       expect error.minus(value_of(bound)).is_at_most(0.0)
     }
 
-    expect lines == last_lines(shared_part)
+    expect lines == last_lines(as_plain(close))
   }
 }
