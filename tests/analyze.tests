@@ -1,5 +1,5 @@
 import random
-import roundoff { Analysis, Formula, Input, Precision, Range, analyze, parse }
+import roundoff { Analysis, Formula, Input, Precision, Range, Refusal, analyze, parse }
 import ./cases { float, pick, random_formula, random_inputs, real }
 import ./model { float_at_least, float_at_most }
 
@@ -65,6 +65,19 @@ test "senseless ranges and constants are refused" {
   expect of_x("x + y", real("x", 0, 1)) fails :missing_input("y")
   expect analyze(parse("x"), [real("x", 0, 1), real("x", 0, 1)], :half) fails :duplicate_input("x")
   expect analyze(:number(each(F64.nan(), F64.infinity())), [], :half) fails :invalid_number
+}
+
+test "each refusal says what's wrong" {
+  (refusal, words): (Refusal, Str) = each(
+    (:invalid_range("x"), "the range of x needs finite ends, with the low one first"),
+    (:no_exact_value("x"), "x is exact, but its range has no float of this precision"),
+    (:duplicate_input("x"), "x has more than one range"),
+    (:missing_input("y"), "y has no range"),
+    (:invalid_number, "a constant is infinite or NaN"),
+    (:invalid_limit, "the limit on pieces has to be at least 1"),
+  )
+
+  expect "{refusal}" == words
 }
 
 test "an exact input needs a float in its range" {

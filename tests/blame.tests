@@ -1,7 +1,7 @@
 import random
 import roundoff { Analysis, Formula, Input, Precision, analyze, parse }
 import ./cases { float, formula_of_each, names, pick, random_formula, random_inputs, real }
-import ./model { worst_effect }
+import ./model { Sample, outcome, sample_of, worst_effect }
 
 fn blame_for(text: Str, inputs: [Input]) -> Text {
   analyze(parse(text), inputs, :single).blame
@@ -130,11 +130,41 @@ test "a root of a difference that reaches zero is blamed on what rounded the ope
   expect share_of(exact, "a - b") > 0.0 and 8.9e-8 < exact.error_bound < 1.02e-7
 }
 
+test "a root of a negated difference gets the same bound and blame" {
+  inputs = [real("a", 1, 2), real("b", 0, 1)]
+  negated = analyze(parse("sqrt(-(b - a))"), inputs, :single)
+  expect negated.error_bound == analyze(parse("sqrt(a - b)"), inputs, :single).error_bound
+  expect 2.99e-4 < negated.error_bound < 3e-4
+  expect negated.blame[0].part == :input("a") and share_of(negated, "b - a") < 0.01
+
+  // Here a rounds to b, so the whole root is lost.
+  point = Map<Text, Sample>.of_pairs([
+    ("a", sample_of(1.0 + F64(1.0).ldexp(-24), 0.0)),
+    ("b", sample_of(1.0, 0.0)),
+  ])
+
+  (_, error) = outcome(parse("sqrt(-(b - a))"), point, :single)
+  expect error.is_at_least(F64(1.0).ldexp(-12)) and error.is_at_most(F64(1.0).ldexp(-12))
+}
+
 test "a difference that only comes near zero isn't blamed under a root either" {
   inputs = [real("a", each(1.000001, 1.001, 1.01), 2), real("b", 0, 1)]
   analysis = analyze(parse("sqrt(a - b)"), inputs, :single)
   expect analysis.blame[0].part == :input("a")
   expect share_of(analysis, "a - b") * analysis.error_bound < 3e-8
+}
+
+test "a sum is near zero if it can be under 1/16 of each term, or 1/1024 of itself" {
+  (a, bound, percent) = each(
+    (real("a", 1.06, 2), "2.72e-7", 11.0),
+    (real("a", 1.07, 2), "3.42e-7", 33.0),
+    (real("a", 2, 1100), "3.34e-5", 3.0),
+    (real("a", 2, 1000), "3.15e-5", 48.0),
+  )
+
+  analysis = analyze(parse("sqrt(a - b)"), [a, real("b", 0, 1)], :single)
+  expect analysis.summary().contains("\nerror bound: {bound}\n")
+  expect (share_of(analysis, "a - b") * 100.0).round() == percent
 }
 
 test "a root of a sum that stays away from zero keeps its bound" {

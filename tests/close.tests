@@ -42,6 +42,14 @@ test "warnings from different pieces are each listed once, in the order of calcu
       + "possible square root of a negative number in sqrt(x)"
 }
 
+test "a part can get two kinds of warning, from different pieces" {
+  inputs = [real("x", 0, 1)]
+  expect analyze(parse("1 / x"), inputs, :half).warnings.map(warning => warning.hazard)
+    == [:zero_divisor]
+  expect warnings(closely("1 / x", inputs, :half, 100))
+    == "possible overflow in 1 / x; possible division by zero in 1 / x"
+}
+
 test "a zero between two floats is no trouble for an exact input" {
   text = "1 / (x - 1.5 - 0.00048828125)"
   close = closely(text, [float("x", 1, 2)], :half)
@@ -130,4 +138,15 @@ test "an exact input has no remainder" {
   expect close.error_bound == 0.0
     and bad.least_error == 0.0
     and bad.remainders.values() == [0.0, 0.0]
+}
+
+test "a remainder is 0 where it would be too small for an F64" {
+  subnormal = closely("x", [real("x", 1e-310, 2e-310)], :double, 10)
+  expect subnormal.error_bound == 5e-324
+  expect subnormal.bad_input is some(bad) and bad.remainders["x"] == 0.0 and bad.least_error == 0.0
+
+  normal = closely("x", [real("x", 1e-300, 2e-300)], :double, 10)
+  expect normal.bad_input is some(bad)
+    and bad.remainders["x"] != 0.0
+    and bad.least_error > 0.99 * normal.error_bound
 }

@@ -68,6 +68,14 @@ test "plain terms in a sum don't keep a fraction's input from being cut" {
   expect closely("{sum} + 1 / (r - 0.5)", twelve + [r], :single).error_bound < 6e-4
 }
 
+test "a narrower range can get a far looser plain bound, which a close analysis tightens" {
+  (text, x) = ("2 / (y * y + x)", real("x", 0.001, 1000))
+  (wide, narrow) = ([x, real("y", 1e-6, 1e-3)], [x, real("y", 1e-6, 1e-4)])
+  expect analyze(parse(text), wide, :half).summary().contains("\nerror bound: 2.52e0\n")
+  expect analyze(parse(text), narrow, :half).summary().contains("\nerror bound: 5.00e5\n")
+  expect closely(text, narrow, :half).summary().contains("\nerror bound: 1.48e0\n")
+}
+
 // Cuts the first input at `center`, and on each side of it at distances that shrink by a factor of
 // 4. Returns the largest of the plain bounds.
 fn bound_by_hand(formula: Formula, inputs: [Input], precision: Precision, center: F64) -> F64 {

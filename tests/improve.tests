@@ -86,6 +86,19 @@ test "a formula that's undefined somewhere isn't replaced by one that's defined 
   expect best(each("x / x", "1 / x - 1 / x", "0 * sqrt(x)", "sqrt(x) * sqrt(x)"), x) == "none"
 }
 
+test "a formula that only divides by zero through rounding is rewritten" {
+  (formula, inputs) = (parse("1 / (1 + x - 1)"), [real("x", 1e-9, 1e-8)])
+  expect analyze(formula, inputs, :single).warnings.map(warning => warning.hazard)
+    == [:zero_divisor]
+  rewrite = improve(formula, inputs, :single) else panic("no rewrite")
+  expect "{rewrite.formula}" == "1 / x" and rewrite.analysis.warnings.is_empty()
+}
+
+test "a true divisor that may be below the smallest F64 counts as zero" {
+  expect best("x / (x * x)", [real("x", 1e-100, 1)], :double) == "1 / x"
+  expect best("x / (x * x)", [real("x", 1e-200, 1)], :double) == "none"
+}
+
 test "constants are only merged when that's exact" {
   expect best("x + 1e20 + 1 - x", [real("x", 1, 1e30)], :double) == "1 + 100000000000000000000"
 }

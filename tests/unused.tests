@@ -1,5 +1,5 @@
 import random
-import roundoff { CloseAnalysis, CloseRewrite }
+import roundoff { CloseAnalysis, CloseRewrite, Precision }
 import roundoff { analyze, analyze_closely, improve, improve_closely }
 import ./cases { Case, float, pick, random_case, real }
 import ./helpers { closely }
@@ -41,6 +41,14 @@ test "a bad input has a value for an unused input, even one that the precision c
   inputs = [real("x", 1, 2), real("y", 1e300, 1e301), float("z", 1024.5, 1025.5)]
   bad = closely("x / 3", inputs, :half, 5).bad_input else panic("no bad input")
   expect 1e300 <= bad.values["y"] <= 1e301 and bad.values["z"] == 1025.0
+}
+
+test "an unused input's bad value is its lowest allowed one" {
+  (precision, lowest_z) = each((Precision.half, 1025.0), (Precision.double, 1024.5))
+  inputs = [real("x", 1, 2), real("y", -7, 9), float("z", 1024.5, 2000)]
+  bad = closely("x / 3", inputs, precision, 10).bad_input else panic("no bad input")
+  expect bad.values["y"] == -7.0 and bad.values["z"] == lowest_z
+  expect bad.remainders["y"] == 0.0 and bad.remainders["z"] == 0.0
 }
 
 // A case has other unused ranges too, whose entries have to stay as they are.
