@@ -71,8 +71,8 @@ pub fn apportion(graph: Graph, root: Id) -> SideTable<Id, Portion> {
       own += pass_down(edit shares, entry.node, relative.floor, floor_share)
     }
 
-    if bounds.under_root is some(error) {
-      own += pass_down(edit shares, entry.node, error, under_root_share)
+    if bounds.under_root is some(under_root) {
+      own += pass_down(edit shares, entry.node, under_root.error, under_root_share)
     }
 
     portions[id] = Portion { whole: shares[id].sum(), own }

@@ -3,6 +3,8 @@
 // In the comments, x and y are the operands' true values, and x' and y' are the floats that a
 // program has for them.
 
+part under_root
+
 import ./error { Error }
 import ./formula { Operator }
 import ./loss { Loss, no_loss }
@@ -29,9 +31,7 @@ pub data Bounds {
   computed: Range,
   error: Error,
   relative: Relative?,
-  // Only a sum that may be near zero has this. If the two values have the same sign, the roots of
-  // their magnitudes are at most this far apart.
-  under_root: Error? = none,
+  under_root: UnderRoot? = none,
 }
 
 // A node has a finite bound only if its operands do. If they do and it doesn't, it has a hazard.
@@ -75,13 +75,7 @@ pub fn Estimate.of_leaf(range: Range, is_exact: Bool, precision: Precision) -> E
     if range.holds(x) { result.allows(precision.round(x)) }
   }
 
-  unrounded = Bounds {
-    exact: range,
-    computed: range,
-    error: Error.inherited(:absolute),
-    relative: none,
-  }
-
+  unrounded = Bounds.new(range, range, Error.inherited(:absolute), none)
   unrounded.rounded(if is_exact { no_loss } else { Loss {} }, precision)
 }
 
@@ -113,24 +107,12 @@ pub fn Estimate.sqrt(self, precision: Precision) -> Estimate {
   :bounded(x) = self else return :unbounded(exact, none)
   computed = x.computed.sqrt() else return :unbounded(exact, :negative_root)
 
-  carried = through_root(x.error.total, computed.low, exact.low)
-  var unrounded = Bounds {
-    exact,
-    computed,
-    error: Error.inherited(:absolute, carried),
-    relative: x.relative?.sqrt(),
-  }
-
-  // Only the absolute bound magnifies a sum's own rounding, so a tighter relative one is left
-  // alone.
-  if x.under_root is some(error)
-      and unrounded.best_absolute().total == carried
-      and error.total < carried {
-    unrounded.error = Error.inherited(:under_root, error.total)
-  }
+  relative = x.relative?.sqrt()
+  magnified = Error.inherited(:absolute, through_root(x.error.total, computed.low, exact.low))
+  error = x.under_root?.in_place_of(magnified, relative, exact) else magnified
 
   // Even the smallest float has a normal root.
-  unrounded.rounded(Loss { underflow: false }, precision)
+  Bounds.new(exact, computed, error, relative).rounded(Loss { underflow: false }, precision)
 }
 
 // √x' - √x = (x' - x) / (√x' + √x), which is also at most √|x' - x|.
@@ -197,31 +179,9 @@ fn Estimate.plus(self, right: Estimate, precision: Precision) -> Estimate {
     none
   }
 
-  sum = Bounds { exact, computed, error, relative }
-  sum.rounded(loss, precision, is_sum_near_zero: comes_near_zero(sum, x, y))
-}
-
-// Whether a sum of one sign can be far smaller than both of its terms can, or a tiny fraction of
-// its own largest magnitude. A sum that has both signs has no root.
-fn comes_near_zero(sum: Bounds, x: Bounds, y: Bounds) -> Bool {
-  if sum.exact.low < 0.0 < sum.exact.high { return false }
-  smallest = min(sum.exact.smallest_magnitude(), sum.computed.smallest_magnitude())
-  smallest < min(x.exact.largest_magnitude(), y.exact.largest_magnitude()) / 16.0
-    or smallest < sum.exact.largest_magnitude() / 1024.0
-}
-
-// Takes the bounds on a sum before it's rounded. A root is steep near zero, and magnifies the error
-// that's `carried` from the terms. But the sum's `own` rounding shrinks with the sum.
-fn Bounds.error_under_root(self, carried: Error, own: F64, precision: Precision) -> Error {
-  magnified = through_root(
-    carried.total,
-    root_down(@computed.smallest_magnitude()),
-    root_down(@exact.smallest_magnitude()),
-  )
-
-  // A sum can't underflow, so if rounding moves it by d, it's at least d / unit before and after.
-  // That moves its root by at most d / 2√(d / unit), which is √d × √(unit / 4).
-  carried.resized(magnified).plus_own(product_up(root_up(own), root_up(precision.unit() / 4.0)))
+  var sum = Bounds.new(exact, computed, error, relative)
+  sum.under_root = UnderRoot.of_sum(sum, x, y)
+  sum.rounded(loss, precision)
 }
 
 fn Estimate.times(
@@ -249,7 +209,7 @@ fn Estimate.times(
   }
 
   scale = as_power_of_two(x.computed) else as_power_of_two(y.computed)
-  Bounds { exact, computed, error, relative }.rounded(loss_when_scaled(scale), precision)
+  Bounds.new(exact, computed, error, relative).rounded(loss_when_scaled(scale), precision)
 }
 
 fn Estimate.over(self, right: Estimate, precision: Precision) -> Estimate {
@@ -286,7 +246,7 @@ fn Estimate.over(self, right: Estimate, precision: Precision) -> Estimate {
   }
 
   scale = as_power_of_two(y.computed).map(power => -power)
-  Bounds { exact, computed, error, relative }.rounded(loss_when_scaled(scale), precision)
+  Bounds.new(exact, computed, error, relative).rounded(loss_when_scaled(scale), precision)
 }
 
 // Returns n if the range's only number is 2^n or its negative.
@@ -301,23 +261,43 @@ fn loss_when_scaled(scale: Int?) -> Loss {
   Loss { last_bits: false, underflow: power < 0 }
 }
 
+// Each kind of bound implies one of the other kind, so this keeps the tighter of each.
+fn Bounds.new(exact: Range, computed: Range, error: Error, relative: Relative?) -> Bounds {
+  Bounds {
+    exact,
+    computed,
+    error: tighter_absolute(error, relative, exact) else error,
+    relative: best_relative(error, relative, exact),
+  }
+}
+
+// Returns the absolute bound that `relative` implies, if that's tighter than `error`.
+fn tighter_absolute(error: Error, relative: Relative?, exact: Range) -> Error? {
+  implied = (try relative).absolute(exact.largest_magnitude())
+  if implied.total < error.total { implied } else { none }
+}
+
+fn best_relative(error: Error, relative: Relative?, exact: Range) -> Relative? {
+  if error.total == 0.0 { return Relative.new(error) }
+  smallest = exact.smallest_magnitude()
+  if not smallest > 0.0 { return relative }
+  implied = quotient_up(error.total, smallest)
+  if relative is some(given) and given.whole_ratio(smallest) <= implied { return given }
+  Relative.new(error.resized(implied))
+}
+
 fn Bounds.negated(self) -> Bounds {
   Bounds {
     exact: @exact.negated(),
     computed: @computed.negated(),
     error: Error.inherited(:absolute, @error.total),
     relative: @relative?.negated(),
-    under_root: @under_root.map(error => Error.inherited(:under_root, error.total)),
+    under_root: @under_root?.negated(),
   }
 }
 
-// Takes the bounds on an operation's result before it's rounded, and adds the rounding.
-fn Bounds.rounded(
-  self,
-  loss: Loss,
-  precision: Precision,
-  is_sum_near_zero: Bool = false,
-) -> Estimate {
+// Takes the bounds on an operation's result before it's rounded, and adds the rounding to each.
+fn Bounds.rounded(self, loss: Loss, precision: Precision) -> Estimate {
   claim result.is_explained(true)
   claim every x: F64 {
     if @computed.low <= x <= @computed.high { result.allows(precision.round(x)) }
@@ -336,31 +316,10 @@ fn Bounds.rounded(
 
   possible = loss.within_range(@computed, precision)
   own = possible.largest(@computed, precision)
-  carried = @best_absolute()
-  error = carried.plus_own(own)
+  error = @error.plus_own(own)
   if not error.total.is_finite() { return :unbounded(@exact, :overflow) }
 
-  relative = @best_relative()?.rounded(own, @exact.smallest_magnitude(), possible, precision)
-  under_root = if is_sum_near_zero and own > 0.0 {
-    @error_under_root(carried, own, precision)
-  } else {
-    none
-  }
-
+  relative = @relative?.rounded(own, @exact.smallest_magnitude(), possible, precision)
+  under_root = @under_root?.rounded(own, precision)
   :bounded(Bounds { exact: @exact, computed: Range { low, high }, error, relative, under_root })
-}
-
-// Each kind of bound implies one of the other kind, which may be the tighter.
-fn Bounds.best_absolute(self) -> Error {
-  implied = @relative?.absolute(@exact.largest_magnitude()) else return @error
-  if implied.total < @error.total { implied } else { @error }
-}
-
-fn Bounds.best_relative(self) -> Relative? {
-  if @error.total == 0.0 { return Relative.new(@error) }
-  smallest = @exact.smallest_magnitude()
-  if not smallest > 0.0 { return @relative }
-  implied = quotient_up(@error.total, smallest)
-  if @relative is some(relative) and relative.whole_ratio(smallest) <= implied { return relative }
-  Relative.new(@error.resized(implied))
 }

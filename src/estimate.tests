@@ -153,7 +153,7 @@ test "if the operands' bounds hold, so does that for the root of a sum near zero
     checked += 1
 
     // The model's roots are only right to 400 bits.
-    expect root.minus(truth).abs().is_at_most(bound.total.nextafter(F64.infinity()))
+    expect root.minus(truth).abs().is_at_most(bound.error.total.nextafter(F64.infinity()))
     expect_held(sum.sqrt(precision), truth, float.sqrt(), precision)
   }
 
