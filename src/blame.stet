@@ -1,6 +1,6 @@
 // Divides a formula's error bound among the roundings that make it up.
 
-import ./error { Error, Measure, Shares, no_shares }
+import ./error { Error, Shares, no_shares }
 import ./formula { Formula }
 import ./graph { Graph, Id, Node }
 
@@ -61,21 +61,21 @@ pub fn apportion(graph: Graph, root: Id) -> SideTable<Id, Portion> {
 
   // Each node's share is passed down to its operands, which come before it in the graph.
   var shares = ShareTable.filled(graph.entries, no_shares)
-  shares[root][Int(Measure.absolute)] = 1.0
+  shares[root].of(:absolute) = 1.0
   for id: Id, entry in reverse graph.entries {
     :bounded(bounds) = entry.estimate else panic("a bounded root has bounded parts")
-    [absolute_share, ratio_share, floor_share, under_root_share] = shares[id]
-    var own = pass_down(edit shares, entry.node, bounds.error, absolute_share)
+    reached = shares[id]
+    var own = pass_down(edit shares, entry.node, bounds.error, reached.of(:absolute))
     if bounds.relative is some(relative) {
-      own += pass_down(edit shares, entry.node, relative.ratio, ratio_share)
-      own += pass_down(edit shares, entry.node, relative.floor, floor_share)
+      own += pass_down(edit shares, entry.node, relative.ratio, reached.of(:ratio))
+      own += pass_down(edit shares, entry.node, relative.floor, reached.of(:floor))
     }
 
     if bounds.under_root is some(under_root) {
-      own += pass_down(edit shares, entry.node, under_root.error, under_root_share)
+      own += pass_down(edit shares, entry.node, under_root.error, reached.of(:under_root))
     }
 
-    portions[id] = Portion { whole: shares[id].sum(), own }
+    portions[id] = Portion { whole: reached.sum(), own }
   }
 
   portions
@@ -83,19 +83,15 @@ pub fn apportion(graph: Graph, root: Id) -> SideTable<Id, Portion> {
 
 // Gives a node's operands their parts of a share, and returns the part that's the node's own.
 fn pass_down(edit shares: ShareTable, node: Node, error: Error, share: F64) -> F64 {
+  if share == 0.0 { return 0.0 }
   match node {
     :number(_) | :input(_) => {}
-    :negation(operand) | :square_root(operand) =>
-      give(edit shares[operand], error.left_shares, share)
+    :negation(operand) | :square_root(operand) => shares[operand].add(error.left_shares, share)
     :binary(_, left, right) => {
-      give(edit shares[left], error.left_shares, share)
-      give(edit shares[right], error.right_shares, share)
+      shares[left].add(error.left_shares, share)
+      shares[right].add(error.right_shares, share)
     }
   }
 
   share * error.own_share
-}
-
-fn give(edit operand: Shares, parts: Shares, share: F64) {
-  for at, part in parts { operand[at] += share * part }
 }

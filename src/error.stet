@@ -6,10 +6,28 @@ import ./outward { sum_up }
 // may also have a bound for its square root.
 pub type Measure = absolute | ratio | floor | under_root
 
-// A share for each of a node's bounds, in the order of Measure.
-pub type Shares = [F64; 4]
+const measure_count = Measure.all.size
 
-pub const no_shares: Shares = [0.0; 4]
+// A share for each of a node's bounds. Other modules can only ask for one by its measure.
+pub type Shares { by_measure: [F64; measure_count] }
+
+pub const no_shares = Shares { by_measure: [0.0; measure_count] }
+
+pub fn Shares.of(self, measure: Measure) -> edit F64 { @by_measure[Int(measure)] }
+pub fn Shares.sum(self) -> F64 { @by_measure.sum() }
+
+pub fn Shares.add(edit self, other: Shares, weight: F64) {
+  for at, share in other.by_measure { @by_measure[at] += weight * share }
+}
+
+fn mixed(a: Shares, a_weight: F64, b: Shares, b_weight: F64) -> Shares {
+  var mix = no_shares
+  for at, edit share in mix.by_measure {
+    share = a.by_measure[at] * a_weight + b.by_measure[at] * b_weight
+  }
+
+  mix
+}
 
 // The total is rounded up. The shares only guide the blame, so they're rounded to the nearest. They
 // add up to 1, unless the total is zero or infinite.
@@ -25,8 +43,8 @@ pub data Error {
 pub fn Error.inherited(source: Measure, left: F64 = 0.0, right: F64 = 0.0) -> Error {
   var error = Error { total: sum_up(left, right) }
   if error.total == 0.0 { return error }
-  error.left_shares[Int(source)] = left / error.total
-  error.right_shares[Int(source)] = right / error.total
+  error.left_shares.of(source) = left / error.total
+  error.right_shares.of(source) = right / error.total
   error
 }
 
@@ -47,10 +65,3 @@ pub fn Error.plus(self, other: Error) -> Error {
 
 // Returns an error of another size, with the same causes.
 pub fn Error.resized(self, total: F64) -> Error { Error { ..self, total } }
-
-fn mixed(a: Shares, a_weight: F64, b: Shares, b_weight: F64) -> Shares {
-  var mix = no_shares
-  for at in 0..mix.size { mix[at] = a[at] * a_weight + b[at] * b_weight }
-
-  mix
-}
