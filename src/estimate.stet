@@ -261,8 +261,9 @@ fn loss_when_scaled(scale: Int?) -> Loss {
   Loss { last_bits: false, underflow: power < 0 }
 }
 
-// Each kind of bound implies one of the other kind, so this keeps the tighter of each.
-fn Bounds.new(exact: Range, computed: Range, error: Error, relative: Relative?) -> Bounds {
+// Each kind of bound implies one of the other kind, so this keeps the tighter of each. It and
+// `best_relative` are inline, since every node would otherwise copy its bounds in and out.
+inline fn Bounds.new(exact: Range, computed: Range, error: Error, relative: Relative?) -> Bounds {
   Bounds {
     exact,
     computed,
@@ -277,7 +278,7 @@ fn tighter_absolute(error: Error, relative: Relative?, exact: Range) -> Error? {
   if implied.total < error.total { implied } else { none }
 }
 
-fn best_relative(error: Error, relative: Relative?, exact: Range) -> Relative? {
+inline fn best_relative(error: Error, relative: Relative?, exact: Range) -> Relative? {
   if error.total == 0.0 { return Relative.new(error) }
   smallest = exact.smallest_magnitude()
   if not smallest > 0.0 { return relative }
