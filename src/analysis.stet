@@ -57,15 +57,23 @@ pub fn analyze(formula: Formula, inputs: [Input], precision: Precision) -> Analy
     range: estimate.exact(),
     error_bound: estimate.error(),
     blame: blame.rank(graph, root),
-    warnings: warnings_in(graph),
+    warnings: warnings_in(graph).map(found => found.warning),
   }
 }
 
-pub fn warnings_in(graph: Graph) -> List<Warning> {
+// A warning, and the position in the graph where it arises. That's the same for any ranges.
+pub data NodeWarning { node: Int, warning: Warning }
+
+pub fn warnings_in(graph: Graph) -> List<NodeWarning> {
   claim result.is_empty() == not has_hazard(graph.entries)
 
-  graph.entries.filter_map(entry => {
-    :unbounded(_, some(hazard)) = entry.estimate else return none
-    Warning { hazard, part: entry.formula.value }
-  })
+  var found = List<NodeWarning>()
+  for node, entry in graph.entries {
+    invariant found.is_empty() == not has_hazard(graph.entries[..node])
+
+    :unbounded(_, some(hazard)) = entry.estimate else continue
+    found.push(NodeWarning { node, warning: Warning { hazard, part: entry.formula.value } })
+  }
+
+  found
 }

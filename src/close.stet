@@ -1,6 +1,6 @@
 // The report on a formula whose ranges have been cut into pieces.
 
-import ./analysis { Warning, analyze }
+import ./analysis { NodeWarning, Warning, analyze }
 import ./bad_input { BadInput }
 import ./blame { Blame }
 import ./formula { Formula }
@@ -86,7 +86,7 @@ pub fn analyze_closely(
 
   if max_pieces < 1 { fail Refusal.invalid_limit }
   cells = pieces.divide(formula, inputs, precision, max_pieces)
-  parts = cells.map(cell => cell.piece)
+  parts = cells.map(cell => cell.piece())
   worst = parts[0]
   CloseAnalysis {
     range: whole_range(cells),
@@ -126,15 +126,14 @@ fn relative_bound(cells: [Cell]) -> F64? {
 // Lists them in the order of calculation. Their nodes tell them apart, since comparing two parts
 // takes as long as the parts are.
 fn distinct_warnings(cells: [Cell]) -> List<Warning> {
-  claim result.is_empty() == every cell in cells { cell.piece.warnings.is_empty() }
+  claim result.is_empty() == every cell in cells { cell.warnings.is_empty() }
 
   var found = Map<(Int, Int), Warning>()
   for done, cell in cells {
-    invariant found.is_empty()
-      == every earlier in cells[..done] { earlier.piece.warnings.is_empty() }
+    invariant found.is_empty() == every earlier in cells[..done] { earlier.warnings.is_empty() }
 
-    for at, warning in cell.piece.warnings {
-      found[(cell.warning_nodes[at], Int(warning.hazard))] = warning
+    for NodeWarning { node, warning } in cell.warnings {
+      found[(node, Int(warning.hazard))] = warning
     }
   }
 

@@ -3,7 +3,7 @@
 // The limit only says when to stop, and no half gets a larger bound than the piece that it came
 // from. That's why raising the limit never loosens the bound.
 
-import ./analysis { Warning, warnings_in }
+import ./analysis { NodeWarning, Warning, warnings_in }
 import ./cut
 import ./formula { Formula }
 import ./graph { Graph }
@@ -32,21 +32,26 @@ pub spec fn Piece.is_sound(self, formula: Formula, precision: Precision) -> Bool
     }
 }
 
-// A piece, and what else is known about it.
+// All that's known about a piece, which is more than a caller is told.
 pub data Cell {
-  piece: Piece,
+  inputs: List<Input>,
+  error_bound: F64,
+  warnings: List<NodeWarning>,
   // Holds the formula's true value. It's none if that may be undefined.
   range: Range?,
   // This is infinite if there's none.
   relative_bound: F64,
-  // Where in the formula's graph each of the piece's warnings arises.
-  warning_nodes: List<Int>,
   // The positions of the inputs that the formula uses, with the most promising to cut first.
   suspects: List<Int>,
 }
 
+pub fn Cell.piece(self) -> Piece {
+  warnings = @warnings.map(found => found.warning)
+  Piece { inputs: @inputs, error_bound: @error_bound, warnings }
+}
+
 pub spec fn Cell.holds(self, point: Point, precision: Precision) -> Bool {
-  is_allowed(point, @piece.inputs, precision)
+  is_allowed(point, @inputs, precision)
 }
 
 // Whether every allowed point is in some cell.
@@ -60,8 +65,8 @@ pub spec fn cover(cells: [Cell], inputs: [Input], precision: Precision) -> Bool 
 
 // Whether the halves are sound, and between them hold all of the cell.
 spec fn Problem.can_replace(self, cell: Cell, halves: (Cell, Cell)) -> Bool {
-  halves.0.piece.is_sound(@formula, @precision)
-    and halves.1.piece.is_sound(@formula, @precision)
+  halves.0.piece().is_sound(@formula, @precision)
+    and halves.1.piece().is_sound(@formula, @precision)
     and every point: Point {
       if cell.holds(point, @precision) {
         halves.0.holds(point, @precision) or halves.1.holds(point, @precision)
@@ -92,12 +97,12 @@ pub fn divide(formula: Formula, inputs: [Input], precision: Precision, limit: In
   }
 
   claim if succeeds {
-    every cell in result { cell.piece.is_sound(formula, precision) }
+    every cell in result { cell.piece().is_sound(formula, precision) }
   }
 
   claim if succeeds {
     every i, cell in result {
-      every later in result[i..] { later.piece.error_bound <= cell.piece.error_bound }
+      every later in result[i..] { later.error_bound <= cell.error_bound }
     }
   }
 
@@ -106,50 +111,46 @@ pub fn divide(formula: Formula, inputs: [Input], precision: Precision, limit: In
 
   problem = Problem { formula, inputs, precision, positions }
   var cells: List<Cell> = [problem.cell(inputs)], queue = Heap<Turn>()
-  queue.push(Turn { at: 0, error_bound: cells[0].piece.error_bound, setbacks: 0 }, comes_first)
+  queue.push(Turn { at: 0, error_bound: cells[0].error_bound, setbacks: 0 }, comes_first)
   while cells.size < limit and queue.pop(comes_first) is some(turn) and turn.error_bound > 0.0 {
     // Each cut swaps a cell for two sound halves that hold all of it.
     invariant 1 <= cells.size <= limit, cover(cells, inputs, precision)
-    invariant every cell in cells { cell.piece.is_sound(formula, precision) }
+    invariant every cell in cells { cell.piece().is_sound(formula, precision) }
 
     (lower, upper) = problem.best_cut(cells[turn.at]) else continue
-    has_helped = min(lower.piece.error_bound, upper.piece.error_bound) < turn.error_bound
+    has_helped = min(lower.error_bound, upper.error_bound) < turn.error_bound
     setbacks = turn.setbacks + if has_helped { 0 } else { 1 }
     cells[turn.at] = lower
     cells.push(upper)
     for at in [turn.at, cells.size - 1] {
-      queue.push(Turn { at, error_bound: cells[at].piece.error_bound, setbacks }, comes_first)
+      queue.push(Turn { at, error_bound: cells[at].error_bound, setbacks }, comes_first)
     }
   }
 
-  cells.sort_by(cell => -cell.piece.error_bound)
+  cells.sort_by(cell => -cell.error_bound)
   cells
 }
 
 fn Problem.cell(self, take ranges: List<Input>) -> Cell {
   claim succeeds == are_acceptable(@formula, old ranges, @precision)
   claim if succeeds {
-    identical(result.piece.inputs, old ranges) and result.piece.is_sound(@formula, @precision)
+    identical(result.inputs, old ranges) and result.piece().is_sound(@formula, @precision)
   }
 
   (graph, root) = Graph.of(@formula, ranges, @precision)
   estimate = graph.estimate(root)
-  var warning_nodes = List<Int>()
-  for at, entry in graph.entries {
-    if entry.estimate is :unbounded(_, some(_)) { warning_nodes.push(at) }
-  }
-
   Cell {
-    piece: Piece { inputs: ranges, error_bound: estimate.error(), warnings: warnings_in(graph) },
+    inputs: ranges,
+    error_bound: estimate.error(),
+    warnings: warnings_in(graph),
     range: estimate.exact(),
     relative_bound: estimate.relative_error(),
-    warning_nodes,
     suspects: suspects.ranked(graph, root).map(name => @positions[name]),
   }
 }
 
 fn Problem.best_cut(self, cell: Cell) -> (Cell, Cell)? {
-  claim if cell.piece.is_sound(@formula, @precision) and result is some(halves) {
+  claim if cell.piece().is_sound(@formula, @precision) and result is some(halves) {
     @can_replace(cell, halves)
   }
 
@@ -163,7 +164,7 @@ fn Problem.best_cut(self, cell: Cell) -> (Cell, Cell)? {
 // Tries a few suspects, and returns them with the best to cut first.
 fn Problem.favorites(self, cell: Cell) -> List<Int> {
   // Infinite bounds can't show which cut comes closer to clearing a warning.
-  if not cell.piece.warnings.is_empty() or cell.suspects.size == 1 { return [] }
+  if not cell.warnings.is_empty() or cell.suspects.size == 1 { return [] }
 
   var tries = List<(Int, F64)>()
   for at in cell.suspects {
@@ -182,7 +183,7 @@ fn Problem.favorites(self, cell: Cell) -> List<Int> {
 // inputs together can lower it.
 fn Problem.outer_bounds(self, cell: Cell, at: Int) -> F64? {
   whole = @inputs[at].range(@precision)
-  (lower, upper) = try cut.halves(cell.piece.inputs[at], whole, @precision)
+  (lower, upper) = try cut.halves(cell.inputs[at], whole, @precision)
   lowest = cut.halves(lower, whole, @precision).map(parts => parts.0) else lower
   highest = cut.halves(upper, whole, @precision).map(parts => parts.1) else upper
   @bound_with(cell, at, lowest) + @bound_with(cell, at, highest)
@@ -190,29 +191,29 @@ fn Problem.outer_bounds(self, cell: Cell, at: Int) -> F64? {
 
 // Returns the bound that a cell would get if one of its ranges were narrowed to `input`.
 fn Problem.bound_with(self, cell: Cell, at: Int, input: Input) -> F64 {
-  ranges = cell.suspects.map(used => if used == at { input } else { cell.piece.inputs[used] })
+  ranges = cell.suspects.map(used => if used == at { input } else { cell.inputs[used] })
   (graph, root) = Graph.of(@formula, ranges, @precision) catch _ {
     panic("each part of an accepted range is acceptable")
   }
 
-  min(graph.estimate(root).error(), cell.piece.error_bound)
+  min(graph.estimate(root).error(), cell.error_bound)
 }
 
 fn Problem.cut(self, cell: Cell, at: Int) -> (Cell, Cell)? {
-  claim if cell.piece.is_sound(@formula, @precision) and result is some(halves) {
+  claim if cell.piece().is_sound(@formula, @precision) and result is some(halves) {
     @can_replace(cell, halves)
   }
 
   whole = @inputs[at].range(@precision)
-  (lower, upper) = try cut.halves(cell.piece.inputs[at], whole, @precision)
+  (lower, upper) = try cut.halves(cell.inputs[at], whole, @precision)
   (try @half(cell, at, lower), try @half(cell, at, upper))
 }
 
 // The analysis picks among forms of bound as it goes, so a narrower range can get a looser one. The
 // half then keeps its parent's. But if its own overflows, it has no blame, so this returns none.
 fn Problem.half(self, parent: Cell, at: Int, input: Input) -> Cell? {
-  claim if parent.piece.is_sound(@formula, @precision) and result is some(half) {
-    half.piece.is_sound(@formula, @precision) and half.piece.error_bound <= parent.piece.error_bound
+  claim if parent.piece().is_sound(@formula, @precision) and result is some(half) {
+    half.piece().is_sound(@formula, @precision) and half.error_bound <= parent.error_bound
   }
 
   claim if result is some(half) {
@@ -223,11 +224,11 @@ fn Problem.half(self, parent: Cell, at: Int, input: Input) -> Cell? {
     }
   }
 
-  var ranges = parent.piece.inputs
+  var ranges = parent.inputs
   ranges[at] = input
   var half = @cell(ranges) catch _ { panic("each half of an accepted range is acceptable") }
-  if parent.piece.warnings.is_empty() and not half.piece.warnings.is_empty() { return none }
-  half.piece.error_bound = min(half.piece.error_bound, parent.piece.error_bound)
+  if parent.warnings.is_empty() and not half.warnings.is_empty() { return none }
+  half.error_bound = min(half.error_bound, parent.error_bound)
   half.relative_bound = min(half.relative_bound, parent.relative_bound)
   half
 }
