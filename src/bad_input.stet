@@ -3,11 +3,11 @@
 
 import random { Rng }
 import ./deviation { Real, least_error }
-import ./formula { Formula }
 import ./graph { Graph }
 import ./inputs { Input, are_acceptable }
 import ./pieces { Piece }
 import ./precision { Precision }
+import ./problem { Problem }
 import ./range { Range }
 
 pub data BadInput {
@@ -25,18 +25,16 @@ pub data BadInput {
 const base_draws = 32
 
 // Takes pieces that have no warning, with the largest bound first.
-pub fn find(formula: Formula, pieces: [Piece], precision: Precision) -> BadInput {
+pub fn find(problem: Problem, pieces: [Piece]) -> BadInput {
   require not pieces.is_empty()
 
-  claim succeeds == are_acceptable(formula, pieces[0].inputs, precision)
+  claim succeeds == are_acceptable(problem.formula, pieces[0].inputs, problem.precision)
 
-  (graph, root) = Graph.of(formula, pieces[0].inputs, precision)
+  precision = problem.precision
+  (graph, root) = Graph.of(problem.formula, pieces[0].inputs, precision)
 
   // Nothing is drawn for an unused input, since that would change what's drawn for the others.
-  var used = List<Int>()
-  for position, input in pieces[0].inputs {
-    if graph.uses(input.name) { used.push(position) }
-  }
+  used = problem.used.values()
 
   draws = base_draws + pieces.size
   var rng = random.new(0), home = 0, at = 0

@@ -7,6 +7,7 @@ import ./formula { Formula }
 import ./inputs { Input, Refusal, are_acceptable }
 import ./pieces { Cell, Piece }
 import ./precision { Precision }
+import ./problem { Problem }
 import ./program { Point, is_allowed, is_safe }
 import ./range { Range }
 import ./summary
@@ -85,7 +86,8 @@ pub fn analyze_closely(
   claim if succeeds and result.warnings.is_empty() { is_safe(formula, inputs, precision) }
 
   if max_pieces < 1 { fail Refusal.invalid_limit }
-  cells = pieces.divide(formula, inputs, precision, max_pieces)
+  problem = Problem.new(formula, inputs, precision)
+  cells = pieces.divide(problem, max_pieces)
   parts = cells.map(cell => cell.piece())
   worst = parts[0]
   CloseAnalysis {
@@ -94,11 +96,7 @@ pub fn analyze_closely(
     relative_bound: relative_bound(cells),
     blame: analyze(formula, worst.inputs, precision).blame,
     warnings: distinct_warnings(cells),
-    bad_input: if worst.warnings.is_empty() {
-      bad_input.find(formula, parts, precision)
-    } else {
-      none
-    },
+    bad_input: if worst.warnings.is_empty() { bad_input.find(problem, parts) } else { none },
     pieces: parts,
   }
 }

@@ -121,8 +121,6 @@ pub fn Graph.estimate(self, id: Id) -> read Estimate { @entries[id].estimate }
 pub fn Graph.size(self, id: Id) -> Int { @entries[id].size }
 pub fn Graph.node(self, id: Id) -> Node { @entries[id].node }
 
-pub fn Graph.uses(self, name: Str) -> Bool { @ids.has(:input(name)) }
-
 pub fn Graph.as_number(self, id: Id) -> F64? {
   if @entries[id].node is :number(bits) { F64.from_bits(bits) } else { none }
 }

@@ -9,6 +9,7 @@ import ./formula { Formula }
 import ./graph { Graph }
 import ./inputs { Input, are_acceptable }
 import ./precision { Precision }
+import ./problem { Problem }
 import ./program { Point, is_allowed, is_safe, is_within }
 import ./range { Range }
 import ./suspects
@@ -50,6 +51,10 @@ pub fn Cell.piece(self) -> Piece {
   Piece { inputs: @inputs, error_bound: @error_bound, warnings }
 }
 
+pub spec fn Cell.is_sound(self, problem: Problem) -> Bool {
+  @piece().is_sound(problem.formula, problem.precision)
+}
+
 pub spec fn Cell.holds(self, point: Point, precision: Precision) -> Bool {
   is_allowed(point, @inputs, precision)
 }
@@ -64,20 +69,15 @@ pub spec fn cover(cells: [Cell], inputs: [Input], precision: Precision) -> Bool 
 }
 
 // Whether the halves are sound, and between them hold all of the cell.
-spec fn Problem.can_replace(self, cell: Cell, halves: (Cell, Cell)) -> Bool {
-  halves.0.piece().is_sound(@formula, @precision)
-    and halves.1.piece().is_sound(@formula, @precision)
-    and every point: Point {
-      if cell.holds(point, @precision) {
-        halves.0.holds(point, @precision) or halves.1.holds(point, @precision)
-      }
+spec fn can_replace(problem: Problem, cell: Cell, halves: (Cell, Cell)) -> Bool {
+  halves.0.is_sound(problem) and halves.1.is_sound(problem) and every point: Point {
+    if cell.holds(point, problem.precision) {
+      halves.0.holds(point, problem.precision) or halves.1.holds(point, problem.precision)
     }
+  }
 }
 
 const max_tries = 3
-
-// `positions` says where each name is in `inputs`.
-type Problem { formula: Formula, inputs: [Input], precision: Precision, positions: Map<Text, Int> }
 
 // A cell that's waiting to be cut. `setbacks` counts the cuts that led to it and helped neither
 // half. Without that, a region where a warning is real would take the pieces that others need.
@@ -88,16 +88,16 @@ fn comes_first(a: Turn, b: Turn) -> Bool {
 }
 
 // Returns cells that cover the ranges, with the largest bound first.
-pub fn divide(formula: Formula, inputs: [Input], precision: Precision, limit: Int) -> List<Cell> {
+pub fn divide(problem: Problem, limit: Int) -> List<Cell> {
   require limit >= 1
 
-  claim succeeds == are_acceptable(formula, inputs, precision)
+  claim succeeds == are_acceptable(problem.formula, problem.inputs, problem.precision)
   claim if succeeds {
-    1 <= result.size <= limit and cover(result, inputs, precision)
+    1 <= result.size <= limit and cover(result, problem.inputs, problem.precision)
   }
 
   claim if succeeds {
-    every cell in result { cell.piece().is_sound(formula, precision) }
+    every cell in result { cell.is_sound(problem) }
   }
 
   claim if succeeds {
@@ -106,18 +106,14 @@ pub fn divide(formula: Formula, inputs: [Input], precision: Precision, limit: In
     }
   }
 
-  var positions = Map<Text, Int>()
-  for at, input in inputs { positions[input.name] = at }
-
-  problem = Problem { formula, inputs, precision, positions }
-  var cells: List<Cell> = [problem.cell(inputs)], queue = Heap<Turn>()
+  var cells: List<Cell> = [Cell.new(problem, problem.inputs)], queue = Heap<Turn>()
   queue.push(Turn { at: 0, error_bound: cells[0].error_bound, setbacks: 0 }, comes_first)
   while cells.size < limit and queue.pop(comes_first) is some(turn) and turn.error_bound > 0.0 {
     // Each cut swaps a cell for two sound halves that hold all of it.
-    invariant 1 <= cells.size <= limit, cover(cells, inputs, precision)
-    invariant every cell in cells { cell.piece().is_sound(formula, precision) }
+    invariant 1 <= cells.size <= limit, cover(cells, problem.inputs, problem.precision)
+    invariant every cell in cells { cell.is_sound(problem) }
 
-    (lower, upper) = problem.best_cut(cells[turn.at]) else continue
+    (lower, upper) = best_cut(problem, cells[turn.at]) else continue
     has_helped = min(lower.error_bound, upper.error_bound) < turn.error_bound
     setbacks = turn.setbacks + if has_helped { 0 } else { 1 }
     cells[turn.at] = lower
@@ -131,13 +127,13 @@ pub fn divide(formula: Formula, inputs: [Input], precision: Precision, limit: In
   cells
 }
 
-fn Problem.cell(self, take ranges: List<Input>) -> Cell {
-  claim succeeds == are_acceptable(@formula, old ranges, @precision)
+fn Cell.new(problem: Problem, take ranges: List<Input>) -> Cell {
+  claim succeeds == are_acceptable(problem.formula, old ranges, problem.precision)
   claim if succeeds {
-    identical(result.inputs, old ranges) and result.piece().is_sound(@formula, @precision)
+    identical(result.inputs, old ranges) and result.is_sound(problem)
   }
 
-  (graph, root) = Graph.of(@formula, ranges, @precision)
+  (graph, root) = Graph.of(problem.formula, ranges, problem.precision)
   estimate = graph.estimate(root)
   Cell {
     inputs: ranges,
@@ -145,31 +141,29 @@ fn Problem.cell(self, take ranges: List<Input>) -> Cell {
     warnings: warnings_in(graph),
     range: estimate.exact(),
     relative_bound: estimate.relative_error(),
-    suspects: suspects.ranked(graph, root).map(name => @positions[name]),
+    suspects: suspects.ranked(graph, root, problem.used),
   }
 }
 
-fn Problem.best_cut(self, cell: Cell) -> (Cell, Cell)? {
-  claim if cell.piece().is_sound(@formula, @precision) and result is some(halves) {
-    @can_replace(cell, halves)
-  }
+fn best_cut(problem: Problem, cell: Cell) -> (Cell, Cell)? {
+  claim if cell.is_sound(problem) and result is some(halves) { can_replace(problem, cell, halves) }
 
-  for at in @favorites(cell) + cell.suspects {
-    if @cut(cell, at) is some(halves) { return halves }
+  for at in favorites(problem, cell) + cell.suspects {
+    if cut_at(problem, cell, at) is some(halves) { return halves }
   }
 
   none
 }
 
 // Tries a few suspects, and returns them with the best to cut first.
-fn Problem.favorites(self, cell: Cell) -> List<Int> {
+fn favorites(problem: Problem, cell: Cell) -> List<Int> {
   // Infinite bounds can't show which cut comes closer to clearing a warning.
   if not cell.warnings.is_empty() or cell.suspects.size == 1 { return [] }
 
   var tries = List<(Int, F64)>()
   for at in cell.suspects {
     if tries.size == max_tries { break }
-    tries.push((at, @outer_bounds(cell, at) else continue))
+    tries.push((at, outer_bounds(problem, cell, at) else continue))
   }
 
   tries.sort_by(((_, bounds)) => bounds)
@@ -181,52 +175,53 @@ fn Problem.favorites(self, cell: Cell) -> List<Int> {
 // Each end is a quarter, since halves can mirror each other, as they do around zero, and then a cut
 // that's needed shows no gain. Going by the larger bound would stall too, where only cuts of two
 // inputs together can lower it.
-fn Problem.outer_bounds(self, cell: Cell, at: Int) -> F64? {
-  whole = @inputs[at].range(@precision)
-  (lower, upper) = try cut.halves(cell.inputs[at], whole, @precision)
-  lowest = cut.halves(lower, whole, @precision).map(parts => parts.0) else lower
-  highest = cut.halves(upper, whole, @precision).map(parts => parts.1) else upper
-  @bound_with(cell, at, lowest) + @bound_with(cell, at, highest)
+fn outer_bounds(problem: Problem, cell: Cell, at: Int) -> F64? {
+  whole = problem.inputs[at].range(problem.precision)
+  (lower, upper) = try cut.halves(cell.inputs[at], whole, problem.precision)
+  lowest = cut.halves(lower, whole, problem.precision).map(parts => parts.0) else lower
+  highest = cut.halves(upper, whole, problem.precision).map(parts => parts.1) else upper
+  bound_with(problem, cell, at, lowest) + bound_with(problem, cell, at, highest)
 }
 
 // Returns the bound that a cell would get if one of its ranges were narrowed to `input`.
-fn Problem.bound_with(self, cell: Cell, at: Int, input: Input) -> F64 {
-  ranges = cell.suspects.map(used => if used == at { input } else { cell.inputs[used] })
-  (graph, root) = Graph.of(@formula, ranges, @precision) catch _ {
+fn bound_with(problem: Problem, cell: Cell, at: Int, input: Input) -> F64 {
+  ranges = problem.used.map((_, used) => if used == at { input } else { cell.inputs[used] })
+  (graph, root) = Graph.of(problem.formula, ranges, problem.precision) catch _ {
     panic("each part of an accepted range is acceptable")
   }
 
   min(graph.estimate(root).error(), cell.error_bound)
 }
 
-fn Problem.cut(self, cell: Cell, at: Int) -> (Cell, Cell)? {
-  claim if cell.piece().is_sound(@formula, @precision) and result is some(halves) {
-    @can_replace(cell, halves)
-  }
+fn cut_at(problem: Problem, cell: Cell, at: Int) -> (Cell, Cell)? {
+  claim if cell.is_sound(problem) and result is some(halves) { can_replace(problem, cell, halves) }
 
-  whole = @inputs[at].range(@precision)
-  (lower, upper) = try cut.halves(cell.inputs[at], whole, @precision)
-  (try @half(cell, at, lower), try @half(cell, at, upper))
+  whole = problem.inputs[at].range(problem.precision)
+  (lower, upper) = try cut.halves(cell.inputs[at], whole, problem.precision)
+  (try half_of(problem, cell, at, lower), try half_of(problem, cell, at, upper))
 }
 
 // The analysis picks among forms of bound as it goes, so a narrower range can get a looser one. The
 // half then keeps its parent's. But if its own overflows, it has no blame, so this returns none.
-fn Problem.half(self, parent: Cell, at: Int, input: Input) -> Cell? {
-  claim if parent.piece().is_sound(@formula, @precision) and result is some(half) {
-    half.piece().is_sound(@formula, @precision) and half.error_bound <= parent.error_bound
+fn half_of(problem: Problem, parent: Cell, at: Int, input: Input) -> Cell? {
+  claim if parent.is_sound(problem) and result is some(half) {
+    half.is_sound(problem) and half.error_bound <= parent.error_bound
   }
 
   claim if result is some(half) {
     every point: Point {
-      if parent.holds(point, @precision) and is_within(point, input, @precision) {
-        half.holds(point, @precision)
+      if parent.holds(point, problem.precision) and is_within(point, input, problem.precision) {
+        half.holds(point, problem.precision)
       }
     }
   }
 
   var ranges = parent.inputs
   ranges[at] = input
-  var half = @cell(ranges) catch _ { panic("each half of an accepted range is acceptable") }
+  var half = Cell.new(problem, ranges) catch _ {
+    panic("each half of an accepted range is acceptable")
+  }
+
   if parent.warnings.is_empty() and not half.warnings.is_empty() { return none }
   half.error_bound = min(half.error_bound, parent.error_bound)
   half.relative_bound = min(half.relative_bound, parent.relative_bound)

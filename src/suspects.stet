@@ -17,11 +17,11 @@ const source = Influence { share: 1.0, routes: 1.0 }
 // still gets a turn, since that can show where a real warning is.
 const lone_input_weight = 1.0 / 64.0
 
-// Returns the names that the formula uses, with the most promising first.
-pub fn ranked(graph: Graph, root: Id) -> List<Text> {
+// Returns the positions of the `used` inputs, with the most promising first.
+pub fn ranked(graph: Graph, root: Id, used: Map<Text, Int>) -> List<Int> {
   var influences = SideTable<Id, Influence>.filled(graph.entries, Influence {})
   portions = blame.apportion(graph, root)
-  var scores = List<(Text, F64)>()
+  var scores = List<(Int, F64)>()
   for id: Id, entry in reverse graph.entries {
     match (entry.estimate, entry.node) {
       (:unbounded(_, some(:zero_divisor)), :binary(_, _, divisor)) =>
@@ -39,8 +39,9 @@ pub fn ranked(graph: Graph, root: Id) -> List<Text> {
     own = influences[id]
     match entry.node {
       :number(_) => {}
-      :input(name) =>
-        scores.push((name, own.share * if own.routes > 1.0 { 1.0 } else { lone_input_weight }))
+      :input(name) => scores.push(
+        (used[name], own.share * if own.routes > 1.0 { 1.0 } else { lone_input_weight })
+      )
       :negation(operand) | :square_root(operand) => influences[operand].add(own)
       // A square's range is exact, so it's only one route.
       :binary(:multiply, left, right) if left == right => influences[left].add(own)
@@ -54,7 +55,7 @@ pub fn ranked(graph: Graph, root: Id) -> List<Text> {
   }
 
   scores.sort_by(((_, score)) => -score)
-  scores.map(((name, _)) => name)
+  scores.map(((at, _)) => at)
 }
 
 fn Influence.add(edit self, other: Influence, part: F64 = 1.0) {

@@ -1,0 +1,31 @@
+// What a close analysis was asked, which stays the same from piece to piece.
+
+import ./formula { Formula }
+import ./inputs { Input }
+import ./precision { Precision }
+
+pub data Problem {
+  formula: Formula,
+  inputs: [Input],
+  precision: Precision,
+  // The position in `inputs` of each name that the formula uses, in the caller's order. Only these
+  // are cut, tried or drawn, so an unused range changes nothing but its own entries.
+  used: Map<Text, Int>,
+}
+
+pub fn Problem.new(formula: Formula, inputs: [Input], precision: Precision) -> Problem {
+  claim identical(result.formula, formula), identical(result.inputs, inputs)
+  claim result.precision == precision
+
+  var names = Set<Text>()
+  for part in formula.parts() {
+    if part is :input(name) { names.add(name) }
+  }
+
+  var used = Map<Text, Int>()
+  for at, input in inputs {
+    if names.has(input.name) { used[input.name] = at }
+  }
+
+  Problem { formula, inputs, precision, used }
+}
