@@ -1,4 +1,5 @@
 // Divides the inputs' ranges into pieces, by cutting the worst piece in two, again and again.
+// Which input to cut is a guess, which is left to src/suspects.stet. No claim here depends on it.
 //
 // The limit only says when to stop, and no half gets a larger bound than the piece that it came
 // from. That's why raising the limit never loosens the bound.
@@ -42,7 +43,7 @@ pub data Cell {
   range: Range?,
   // This is infinite if there's none.
   relative_bound: F64,
-  // The positions of the inputs that the formula uses, with the most promising to cut first.
+  // The positions of the inputs that the formula uses, as `suspects.ranked` orders them.
   suspects: List<Int>,
 }
 
@@ -76,8 +77,6 @@ spec fn can_replace(problem: Problem, cell: Cell, halves: (Cell, Cell)) -> Bool 
     }
   }
 }
-
-const max_tries = 3
 
 // A cell that's waiting to be cut. `setbacks` counts the cuts that led to it and helped neither
 // half. Without that, a region where a warning is real would take the pieces that others need.
@@ -148,49 +147,11 @@ fn Cell.new(problem: Problem, take ranges: List<Input>) -> Cell {
 fn best_cut(problem: Problem, cell: Cell) -> (Cell, Cell)? {
   claim if cell.is_sound(problem) and result is some(halves) { can_replace(problem, cell, halves) }
 
-  for at in favorites(problem, cell) + cell.suspects {
+  for at in suspects.best_first(problem, cell.inputs, cell.error_bound, cell.suspects) {
     if cut_at(problem, cell, at) is some(halves) { return halves }
   }
 
   none
-}
-
-// Tries a few suspects, and returns them with the best to cut first.
-fn favorites(problem: Problem, cell: Cell) -> List<Int> {
-  // Infinite bounds can't show which cut comes closer to clearing a warning.
-  if not cell.warnings.is_empty() or cell.suspects.size == 1 { return [] }
-
-  var tries = List<(Int, F64)>()
-  for at in cell.suspects {
-    if tries.size == max_tries { break }
-    tries.push((at, outer_bounds(problem, cell, at) else continue))
-  }
-
-  tries.sort_by(((_, bounds)) => bounds)
-  tries.map(((at, _)) => at)
-}
-
-// Adds up the bounds at the two ends of an input's range, or returns none if it can't be cut.
-//
-// Each end is a quarter, since halves can mirror each other, as they do around zero, and then a cut
-// that's needed shows no gain. Going by the larger bound would stall too, where only cuts of two
-// inputs together can lower it.
-fn outer_bounds(problem: Problem, cell: Cell, at: Int) -> F64? {
-  whole = problem.inputs[at].range(problem.precision)
-  (lower, upper) = try cut.halves(cell.inputs[at], whole, problem.precision)
-  lowest = cut.halves(lower, whole, problem.precision).map(parts => parts.0) else lower
-  highest = cut.halves(upper, whole, problem.precision).map(parts => parts.1) else upper
-  bound_with(problem, cell, at, lowest) + bound_with(problem, cell, at, highest)
-}
-
-// Returns the bound that a cell would get if one of its ranges were narrowed to `input`.
-fn bound_with(problem: Problem, cell: Cell, at: Int, input: Input) -> F64 {
-  ranges = problem.used.map((_, used) => if used == at { input } else { cell.inputs[used] })
-  (graph, root) = Graph.of(problem.formula, ranges, problem.precision) catch _ {
-    panic("each part of an accepted range is acceptable")
-  }
-
-  min(graph.estimate(root).error(), cell.error_bound)
 }
 
 fn cut_at(problem: Problem, cell: Cell, at: Int) -> (Cell, Cell)? {

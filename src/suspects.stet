@@ -1,10 +1,15 @@
-// Guesses which inputs are worth cutting, in one pass down a graph. Trying them all would take time
-// in proportion to the square of a formula's size. A poor guess only costs a looser answer.
+// Guesses which of a piece's inputs to cut. A poor guess only costs a looser answer.
+//
+// Trying every input would take time in proportion to the square of a formula's size. So `ranked`
+// orders them all in one pass down the graph, and `best_first` tries just the first few.
 
 import ./blame
+import ./cut
 import ./estimate { Estimate }
 import ./formula { Operator }
 import ./graph { Graph, Id }
+import ./inputs { Input }
+import ./problem { Problem }
 
 // The ranges to be narrowed are those that cause warnings, or if none does, those that set the size
 // of the bound. A node is behind this `share` of their width, and reaches the warnings by this many
@@ -82,4 +87,47 @@ fn spread(estimate: Estimate) -> F64 {
   if range.low == range.high { return 0.0 }
   ratio = range.largest_magnitude() / range.smallest_magnitude()
   if ratio.is_finite() { ratio.ln() } else { spread_with_zero }
+}
+
+const max_tries = 3
+
+// Takes a piece's ranges, its bound and its ranking. Returns the ranking with the first few inputs
+// in the order of how well they did when tried, and without any that turned out too narrow to cut.
+pub fn best_first(problem: Problem, ranges: [Input], bound: F64, ranking: [Int]) -> List<Int> {
+  // Infinite bounds can't show which cut comes closer to clearing a warning.
+  if not bound.is_finite() or ranking.size == 1 { return copy ranking }
+
+  var tries = List<(Int, F64)>(), next = 0
+  while tries.size < max_tries and ranking.get(next) is some(at) {
+    next += 1
+    ends = outer_quarters(problem, ranges[at], at) else continue
+
+    // Going by the larger bound would stall, where only cuts of two inputs together can lower it.
+    tries.push((at, ends.sum(end => min(bound_with(problem, ranges, at, end), bound))))
+  }
+
+  tries.sort_by(((_, sum)) => sum)
+  tries.map(((at, _)) => at) + ranking[next..]
+}
+
+// Returns the two ends of a range of the input at this position, or none if it can't be cut.
+//
+// Each end is a quarter, since halves can mirror each other, as they do around zero, and then a cut
+// that's needed shows no gain.
+fn outer_quarters(problem: Problem, input: Input, at: Int) -> [Input; 2]? {
+  whole = problem.inputs[at].range(problem.precision)
+  (lower, upper) = try cut.halves(input, whole, problem.precision)
+  lowest = cut.halves(lower, whole, problem.precision).map(parts => parts.0) else lower
+  highest = cut.halves(upper, whole, problem.precision).map(parts => parts.1) else upper
+  [lowest, highest]
+}
+
+// Returns the plain bound for these ranges, with the one at this position narrowed to `input`.
+fn bound_with(problem: Problem, ranges: [Input], at: Int, input: Input) -> F64 {
+  narrowed = problem.used.map((_, used) => if used == at { input } else { ranges[used] })
+  (graph, root) = Graph.of(problem.formula, narrowed, problem.precision) catch _ {
+    panic("each part of an accepted range is acceptable")
+  }
+
+  graph.estimate(root).error()
 }
