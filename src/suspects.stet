@@ -3,7 +3,7 @@
 // Trying every input would take time in proportion to the square of a formula's size. So `ranked`
 // orders them all in one pass down the graph, and `best_first` tries just the first few.
 
-import ./blame
+import ./blame { Portion }
 import ./cut
 import ./estimate { Estimate }
 import ./formula { Operator }
@@ -11,12 +11,21 @@ import ./graph { Graph, Id }
 import ./inputs { Input }
 import ./problem { Problem }
 
-// The ranges to be narrowed are those that cause warnings, or if none does, those that set the size
-// of the bound. A node is behind this `share` of their width, and reaches the warnings by this many
-// `routes`.
-data Influence { share: F64 = 0.0, routes: F64 = 0.0 }
+// How much it may help to narrow a node's range.
+//
+// Influence is seeded at the nodes whose ranges do the harm. Those are the ones that cause
+// warnings, or if none does, the ones that set the size of the bound. From there it's passed down
+// to the inputs.
+data Influence {
+  // The part of the harm that's due to this node's width.
+  share: F64 = 0.0,
+  // The number of paths that lead down to this node from one that causes a warning.
+  routes: F64 = 0.0,
+}
 
-const source = Influence { share: 1.0, routes: 1.0 }
+type Influences = SideTable<Id, Influence>
+
+const warning_seed = Influence { share: 1.0, routes: 1.0 }
 
 // An input with one route can't make a range too wide, so cutting it seldom clears a warning. It
 // still gets a turn, since that can show where a real warning is.
@@ -24,43 +33,64 @@ const lone_input_weight = 1.0 / 64.0
 
 // Returns the positions of the `used` inputs, with the most promising first.
 pub fn ranked(graph: Graph, root: Id, used: Map<Text, Int>) -> List<Int> {
-  var influences = SideTable<Id, Influence>.filled(graph.entries, Influence {})
   portions = blame.apportion(graph, root)
-  var scores = List<(Int, F64)>()
+  var influences = Influences.filled(graph.entries, Influence {}), scores = List<(Int, F64)>()
+
+  // A node comes after its operands, so going backward, it has all that's passed to it in time.
   for id: Id, entry in reverse graph.entries {
-    match (entry.estimate, entry.node) {
-      (:unbounded(_, some(:zero_divisor)), :binary(_, _, divisor)) =>
-        influences[divisor].add(source)
-      (:unbounded(_, some(_)), _) => influences[id].add(source)
-      // These magnify all of their error by the most that any value of this operand could.
-      (:bounded(_), :binary(:divide, _, operand) | :square_root(operand)) =>
-        influences[operand].share += portions[id].whole * spread(graph.estimate(operand))
-      else => {}
-    }
-
-    // A rounding is charged at the node's largest value.
-    influences[id].share += portions[id].own * spread(entry.estimate)
-
-    own = influences[id]
-    match entry.node {
-      :number(_) => {}
-      :input(name) => scores.push(
-        (used[name], own.share * if own.routes > 1.0 { 1.0 } else { lone_input_weight })
-      )
-      :negation(operand) | :square_root(operand) => influences[operand].add(own)
-      // A square's range is exact, so it's only one route.
-      :binary(:multiply, left, right) if left == right => influences[left].add(own)
-      :binary(operator, left, right) => {
-        (x, y) = (width(graph.estimate(left), operator), width(graph.estimate(right), operator))
-        part = if x + y > 0.0 { x / (x + y) } else { 0.5 }
-        influences[left].add(own, part)
-        influences[right].add(own, 1.0 - part)
-      }
-    }
+    seed_warning(edit influences, graph, id)
+    seed_bound(edit influences, graph, id, portions[id])
+    pass_down(edit influences, graph, id)
+    if entry.node is :input(name) { scores.push((used[name], influences[id].score())) }
   }
 
   scores.sort_by(((_, score)) => -score)
   scores.map(((at, _)) => at)
+}
+
+// If a node has a warning, this seeds the range that causes it.
+fn seed_warning(edit influences: Influences, graph: Graph, id: Id) {
+  :unbounded(_, some(hazard)) = graph.estimate(id) else return
+  cause = match (hazard, graph.entries[id].node) {
+    (:zero_divisor, :binary(_, _, divisor)) => divisor
+    else => id
+  }
+
+  influences[cause].add(warning_seed)
+}
+
+// Seeds the ranges that set the size of a node's portion of the bound.
+fn seed_bound(edit influences: Influences, graph: Graph, id: Id, portion: Portion) {
+  if portion.whole == 0.0 { return }
+
+  // These magnify all of their error by the most that any value of this operand could.
+  if graph.entries[id].node is :binary(:divide, _, operand) | :square_root(operand) {
+    influences[operand].share += portion.whole * spread(graph.estimate(operand))
+  }
+
+  // A rounding is charged at the node's largest value.
+  influences[id].share += portion.own * spread(graph.estimate(id))
+}
+
+// Divides a node's influence among its operands, by how much each widens its range.
+fn pass_down(edit influences: Influences, graph: Graph, id: Id) {
+  influence = influences[id]
+  match graph.entries[id].node {
+    :number(_) | :input(_) => {}
+    :negation(operand) | :square_root(operand) => influences[operand].add(influence)
+    // A square's range is exact, so it's only one route.
+    :binary(:multiply, left, right) if left == right => influences[left].add(influence)
+    :binary(operator, left, right) => {
+      (x, y) = (width(graph.estimate(left), operator), width(graph.estimate(right), operator))
+      part = if x + y > 0.0 { x / (x + y) } else { 0.5 }
+      influences[left].add(influence, part)
+      influences[right].add(influence, 1.0 - part)
+    }
+  }
+}
+
+fn Influence.score(self) -> F64 {
+  @share * if @routes > 1.0 { 1.0 } else { lone_input_weight }
 }
 
 fn Influence.add(edit self, other: Influence, part: F64 = 1.0) {
