@@ -3,7 +3,7 @@
 
 import random { Rng }
 import ./deviation { Real, least_error }
-import ./graph { Graph }
+import ./graph { Graph, Id }
 import ./inputs { Input, are_acceptable }
 import ./pieces { Piece }
 import ./precision { Precision }
@@ -21,6 +21,21 @@ pub data BadInput {
   least_error: F64,
 }
 
+// A value for each input that the formula uses.
+type Point = Map<Text, Real>
+
+// The `worst` point so far is sure to have an error of `worst_error`. `used` has the positions of
+// the inputs to draw.
+type Search {
+  graph: Graph,
+  root: Id,
+  precision: Precision,
+  used: List<Int>,
+  rng: Rng,
+  worst: Point = Map(),
+  worst_error: F64 = 0.0,
+}
+
 // Each of the two stages draws this many points, and one more for each piece.
 const base_draws = 32
 
@@ -32,77 +47,95 @@ pub fn find(problem: Problem, pieces: [Piece]) -> BadInput {
 
   precision = problem.precision
   (graph, root) = Graph.of(problem.formula, pieces[0].inputs, precision)
-
-  // Nothing is drawn for an unused input, since that would change what's drawn for the others.
-  used = problem.used.values()
-
+  var search = Search { graph, root, precision, used: problem.used.values(), rng: random.new(0) }
   draws = base_draws + pieces.size
-  var rng = random.new(0), home = 0, at = 0
-  var worst = draw_point(edit rng, pieces[0], used, precision), worst_error = 0.0
+  home = search.explore(pieces, draws)
+  search.refine(pieces[home], draws)
+  search.answer(problem.inputs)
+}
+
+// Draws whole points from each piece in turn. Returns the position of the piece that had the worst.
+fn Search.explore(edit self, pieces: [Piece], draws: Int) -> Int {
+  @worst = @draw_point(pieces[0])  // This is the answer if no point has any error.
+  var home = 0, at = 0
   for _ in 0..draws {
-    point = draw_point(edit rng, pieces[at], used, precision)
-    error = least_error(graph, root, point, precision)
-    if error > worst_error {
-      worst = point
-      worst_error = error
-      home = at
-    }
+    if @keep_if_worse(@draw_point(pieces[at])) { home = at }
 
     // A piece whose bound has been reached has nothing worse, and nor do those after it.
     at += 1
-    if at == pieces.size or pieces[at].error_bound <= worst_error { at = 0 }
+    if at == pieces.size or pieces[at].error_bound <= @worst_error { at = 0 }
   }
 
-  // The second stage improves on that point, by drawing one value at a time again.
+  home
+}
+
+// Improves on the worst point, by drawing one value at a time again from its piece.
+fn Search.refine(edit self, piece: Piece, draws: Int) {
   for _ in 0..draws {
-    input = pieces[home].inputs[rng.choice(used) else break]
-    var point = worst
-    point[input.name] = draw(edit rng, input, precision)
-    error = least_error(graph, root, point, precision)
-    if error > worst_error {
-      worst = point
-      worst_error = error
-    }
+    input = piece.inputs[@rng.choice(@used) else return]
+    var point = @worst
+    point[input.name] = draw(edit @rng, input, @precision)
+    _ = @keep_if_worse(point)
   }
+}
 
+// Returns whether the point was kept as the worst.
+fn Search.keep_if_worse(edit self, take point: Point) -> Bool {
+  error = least_error(@graph, @root, point, @precision)
+  if not error > @worst_error { return false }
+  @worst = point
+  @worst_error = error
+  true
+}
+
+// An input that wasn't drawn is unused, and gets its lowest allowed value.
+fn Search.answer(self, inputs: [Input]) -> BadInput {
   var values = Map<Text, F64>(), remainders = Map<Text, F64>()
-  for input in pieces[0].inputs {
-    real = worst.get(input.name) else Real { value: input.range(precision).low }
+  for input in inputs {
+    real = @worst.get(input.name) else Real { value: input.range(@precision).low }
     values[input.name] = real.value
     remainders[input.name] = real.remainder
   }
 
-  BadInput { values, remainders, least_error: worst_error }
+  BadInput { values, remainders, least_error: @worst_error }
 }
 
-fn draw_point(edit rng: Rng, piece: Piece, used: [Int], precision: Precision) -> Map<Text, Real> {
-  Map.of(used, at => (piece.inputs[at].name, draw(edit rng, piece.inputs[at], precision)))
+fn Search.draw_point(edit self, piece: Piece) -> Point {
+  Map.of(@used, at => (piece.inputs[at].name, draw(edit @rng, piece.inputs[at], @precision)))
 }
+
+// Exactly halfway is a tie, which goes to the even float instead of the one that was drawn.
+// Stopping at this fraction of the way there avoids that, and gives up only 0.1% of the error.
+const short_of_a_tie = 0.999
 
 // Rounding a real input costs the most when it's almost halfway between two floats.
 fn draw(edit rng: Rng, input: Input, precision: Precision) -> Real {
   range = input.range(precision)
   value = draw_value(edit rng, range)
   is_above = rng.chance(0.5)
+
+  // No F64 lies between two doubles, so there the step toward halfway has to be a remainder.
   if precision is :double and not input.is_exact {
-    return Real {
-      value,
-      remainder: almost_halfway(value, if is_above { range.high } else { range.low }),
-    }
+    end = if is_above { range.high } else { range.low }
+    return Real { value, remainder: remainder_toward(value, end) }
   }
 
+  // A narrower format leaves room for the step in the value itself.
   float = precision.round(value)
-  offset = if input.is_exact { 0.0 } else { 0.999 * precision.rounding_error(value) }
-  Real {
-    value: (if is_above { float + offset } else { float - offset }).clamp(range.low, range.high),
-  }
+  step = if input.is_exact { 0.0 } else { short_of_a_tie * precision.rounding_error(value) }
+  Real { value: (if is_above { float + step } else { float - step }).clamp(range.low, range.high) }
 }
 
 // Returns just under half of the step from `value` to the next F64 toward `end`, so that their sum
 // still rounds to `value`. That's 0 at the end itself, and where the step is too small to divide.
-fn almost_halfway(value: F64, end: F64) -> F64 {
+fn remainder_toward(value: F64, end: F64) -> F64 {
   ((value.nextafter(end) - value) / 2.0).nextafter(0.0)
 }
+
+// A value near an end is within the range's width over this, or the end's magnitude over this if
+// that's less. That's close enough for errors to be about as large as at the end. Yet 1/16 of a
+// normal number spans at least eight floats, even in bfloat16, and each rounds in its own way.
+const nearness = 16.0
 
 // The error is often largest near an end, and an even draw from a wide range would miss its small
 // values. So this draws evenly, near an end, or evenly among the F64s.
@@ -111,7 +144,7 @@ fn draw_value(edit rng: Rng, range: Range) -> F64 {
   fraction = rng.float()
   value = match rng.below(3) {
     0 => near * (1.0 - fraction) + far * fraction
-    1 => near + (min((far - near).abs(), near.abs()) * fraction / 16.0).copysign(far - near)
+    1 => near + (min((far - near).abs(), near.abs()) * fraction / nearness).copysign(far - near)
     else => {
       (low, high) = (range.low.ordered_bits(), range.high.ordered_bits())
       F64.from_ordered_bits(min(low, high) + rng.next() % (max(low, high) - min(low, high) + 1))
