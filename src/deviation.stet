@@ -24,7 +24,10 @@ pub fn least_error(graph: Graph, root: Id, point: Map<Text, Real>, precision: Pr
   for entry in graph.entries {
     value: Value? = match entry.node {
       :number(bits) => leaf(F64.from_bits(bits), precision)
-      :input(name) => leaf(point[name].value, precision).moved_by(point[name].remainder)
+      :input(name) => {
+        real = point[name]
+        leaf(real.value, precision).moved_by(real.remainder)
+      }
       :negation(operand) => values[operand].negated()
       :square_root(operand) => values[operand].sqrt(precision)
       :binary(operator, left, right) => values[left].combine(operator, values[right], precision)
