@@ -1,7 +1,7 @@
 // What a close analysis was asked, which stays the same from piece to piece.
 
 import ./formula { Formula }
-import ./inputs { Input }
+import ./inputs { Input, by_name, have_floats, make_sense }
 import ./precision { Precision }
 
 pub data Problem {
@@ -14,8 +14,15 @@ pub data Problem {
 }
 
 pub fn Problem.new(formula: Formula, inputs: [Input], precision: Precision) -> Problem {
-  claim identical(result.formula, formula), identical(result.inputs, inputs)
-  claim result.precision == precision
+  claim succeeds == (make_sense(inputs) and have_floats(inputs, precision))
+  claim if succeeds {
+    identical(result.formula, formula)
+      and identical(result.inputs, inputs)
+      and result.precision == precision
+  }
+
+  // A bad range is refused before any time goes into the formula, which may be huge.
+  _ = by_name(inputs, precision)
 
   var names = Set<Text>()
   for part in formula.parts() {

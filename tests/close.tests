@@ -150,3 +150,10 @@ test "a remainder is 0 where it would be too small for an F64" {
     and bad.remainders["x"] != 0.0
     and bad.least_error > 0.99 * normal.error_bound
 }
+
+test "a bad range is refused at once, however large the formula is" {
+  var formula = Formula.input("x")
+  for _ in 0..60 { formula = formula.plus(formula) }
+
+  expect analyze_closely(formula, [real("x", 2, 1)], :single, 1) fails :invalid_range("x")
+}
