@@ -21,6 +21,7 @@ data Value { float: F64, offset: Range }
 // Returns a number that the true error is sure to reach, at a point where there's no warning.
 pub fn least_error(graph: Graph, root: Id, point: Map<Text, Real>, precision: Precision) -> F64 {
   var values = SideTable<Id, Value>()
+  values.items.reserve(graph.entries.size)
   for entry in graph.entries {
     value: Value? = match entry.node {
       :number(bits) => leaf(F64.from_bits(bits), precision)
