@@ -72,16 +72,16 @@ pub fn Formula.parts(self) -> List<Formula> {
 }
 
 // What's left to print. A stack of these replaces recursion, since a long sum is a deep tree.
-type Piece = literal(Text) | part(Formula)
+type Fragment = literal(Text) | part(Formula)
 
 // Keeps every parenthesis that affects the order of operations, since that affects the rounding.
 pub Formula is Shown {
   fn text(self) -> Text {
-    var output = "", pending: List<Piece> = [:part(self)]
-    while pending.pop() is some(piece) {
-      match piece {
+    var output = "", pending: List<Fragment> = [:part(self)]
+    while pending.pop() is some(fragment) {
+      match fragment {
         :literal(text) => output.add(text)
-        :part(part) => pending.append(part.pieces().reversed())
+        :part(part) => pending.append(part.fragments().reversed())
       }
     }
 
@@ -89,26 +89,26 @@ pub Formula is Shown {
   }
 }
 
-fn Formula.pieces(self) -> List<Piece> {
+fn Formula.fragments(self) -> List<Fragment> {
   match self {
     :number(value) => [:literal("{value}")]
     :input(name) => [:literal(name)]
-    :square_root(operand) => [Piece.literal("sqrt")] + enclosed_if(true, operand.value)
+    :square_root(operand) => [Fragment.literal("sqrt")] + enclosed_if(true, operand.value)
     :negation(operand) => {
       is_bare = operand.value is :input(_) | :square_root(_)
-      [Piece.literal("-")] + enclosed_if(not is_bare, operand.value)
+      [Fragment.literal("-")] + enclosed_if(not is_bare, operand.value)
     }
     :binary(operator, left, right) => {
       encloses_left = left.value is :binary(inner, _, _) and inner.precedence < operator.precedence
       encloses_right =
         right.value is :binary(inner, _, _) and inner.precedence <= operator.precedence
       enclosed_if(encloses_left, left.value)
-        + [Piece.literal(" {operator.symbol} ")]
+        + [Fragment.literal(" {operator.symbol} ")]
         + enclosed_if(encloses_right, right.value)
     }
   }
 }
 
-fn enclosed_if(has_parentheses: Bool, part: Formula) -> List<Piece> {
+fn enclosed_if(has_parentheses: Bool, part: Formula) -> List<Fragment> {
   if has_parentheses { [:literal("("), :part(part), :literal(")")] } else { [:part(part)] }
 }

@@ -41,7 +41,7 @@ pub type Graph {
   claim every node, id in @ids { Int(id) < @entries.size and @entries[id].node == node }
   claim every at, entry in @entries { entry.follows(@entries[..at]) }
   claim every entry in @entries { has_known_leaves(entry.formula.value, @inputs) }
-  claim every entry in @entries { entry.covers_every_point(@inputs, @precision) }
+  claim every entry in @entries { entry.predicts_every_point(@inputs, @precision) }
 
 pub spec fn has_known_leaves(formula: Formula, ranges: Map<Text, Input>) -> Bool {
   every part in formula.subtrees() {
@@ -189,14 +189,14 @@ fn Graph.size_of(self, node: Node) -> Int {
 fn Graph.estimate_of(self, node: Node) -> Estimate {
   claim every point: Point {
     if is_in_ranges(point, @inputs, @precision) {
-      covers(result, float_at(@formula_of(node), point, @precision))
+      predicts(result, float_at(@formula_of(node), point, @precision))
     }
   } by {
     // Without these, the search for a proof takes much longer.
-    if node is :negation(operand) | :square_root(operand) { covers_point(self, operand, point) }
+    if node is :negation(operand) | :square_root(operand) { predicts_point(self, operand, point) }
     if node is :binary(_, left, right) {
-      covers_point(self, left, point)
-      covers_point(self, right, point)
+      predicts_point(self, left, point)
+      predicts_point(self, right, point)
     }
   }
 

@@ -73,24 +73,24 @@ spec fn is_in_ranges(point: Point, ranges: Map<Text, Input>, precision: Precisio
 }
 
 // A bounded node's float is never missing, and is in its range.
-spec fn covers(estimate: Estimate, float: F64?) -> Bool {
+spec fn predicts(estimate: Estimate, float: F64?) -> Bool {
   if float is some(value) { estimate.allows(value) } else { estimate is :unbounded(_, _) }
 }
 
-spec fn Entry.covers_every_point(self, ranges: Map<Text, Input>, precision: Precision) -> Bool {
+spec fn Entry.predicts_every_point(self, ranges: Map<Text, Input>, precision: Precision) -> Bool {
   every point: Point {
     if is_in_ranges(point, ranges, precision) {
-      covers(@estimate, float_at(@formula.value, point, precision))
+      predicts(@estimate, float_at(@formula.value, point, precision))
     }
   }
 }
 
-proof fn covers_point(graph: Graph, id: Id, point: Point) {
+proof fn predicts_point(graph: Graph, id: Id, point: Point) {
   require Int(id) < graph.entries.size, is_in_ranges(point, graph.inputs, graph.precision)
 
   spec entry = graph.entries[id]
 
-  claim covers(entry.estimate, float_at(entry.formula.value, point, graph.precision))
+  claim predicts(entry.estimate, float_at(entry.formula.value, point, graph.precision))
 }
 
 proof fn bounded_is_safe(
@@ -100,7 +100,7 @@ proof fn bounded_is_safe(
   precision: Precision,
 ) {
   require entry.is_bounded(),
-    entry.covers_every_point(ranges, precision),
+    entry.predicts_every_point(ranges, precision),
     inputs.are_from(ranges, given)
 
   claim is_safe(entry.formula.value, given, precision)
