@@ -26,11 +26,8 @@ const max_growth = 4
 pub fn improve(formula: Formula, inputs: [Input], precision: Precision) -> Rewrite? {
   claim succeeds == are_acceptable(formula, inputs, precision)
 
-  var (graph, root) = Graph.of(formula, inputs, precision)
-  best = best_version(edit graph, root)
-
   // The search only proposes. What decides is the same analysis that a caller would get.
-  candidate = graph.formula(best)
+  candidate = propose(formula, inputs, precision)
   analysis = analyze(candidate, inputs, precision)
   original = analyze(formula, inputs, precision)
   if analysis.error_bound < original.error_bound {
@@ -51,15 +48,22 @@ pub fn improve_closely(
   claim succeeds == (max_pieces >= 1 and are_acceptable(formula, inputs, precision))
 
   original = analyze_closely(formula, inputs, precision, max_pieces)
-  var (graph, root) = Graph.of(formula, inputs, precision)
-  best = best_version(edit graph, root)
-  candidate = graph.formula(best)
+  candidate = propose(formula, inputs, precision)
   analysis = analyze_closely(candidate, inputs, precision, max_pieces)
   if analysis.error_bound < original.error_bound {
     CloseRewrite { formula: candidate, analysis }
   } else {
     none
   }
+}
+
+// Returns the best version found, which may be the formula itself.
+fn propose(formula: Formula, inputs: [Input], precision: Precision) -> Formula {
+  claim succeeds == are_acceptable(formula, inputs, precision)
+
+  var (graph, root) = Graph.of(formula, inputs, precision)
+  best = best_version(edit graph, root)
+  graph.formula(best)
 }
 
 fn best_version(edit graph: Graph, root: Id) -> Id {
