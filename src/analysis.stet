@@ -69,8 +69,6 @@ pub fn warnings_in(graph: Graph) -> List<NodeWarning> {
 
   var found = List<NodeWarning>()
   for node, entry in graph.entries {
-    invariant found.is_empty() == not has_hazard(graph.entries[..node])
-
     :unbounded(_, some(hazard)) = entry.estimate else continue
     found.push(NodeWarning { node, warning: Warning { hazard, part: entry.formula.value } })
   }

@@ -52,7 +52,7 @@ proof fn between_squares(small: F64, x: F64, large: F64) {
   } else {
     // Here x is its own magnitude.
     squares_keep_order(small, x)
-    squares_keep_order(x, large)
+    squares_keep_order(x, large)  // The high end needs the same step as the low one.
   }
 }
 
